@@ -1,0 +1,24 @@
+// A program in the handler language, and the reasons that one may be refused.
+
+// A call names its callee by its index in `Program.routines`.
+pub type Action = call(Size) | mask | unmask
+
+pub data Statement { line: Int, action: Action }
+
+// A handler, which has a priority, or a function, which has none.
+pub data Routine { name: Text, line: Int, priority: Int?, body: List<Statement> }
+
+// The routines are in the order of the source.
+pub data Program { routines: List<Routine> } where routines.all(routine => {
+  routine.body.all(statement => statement.action is not :call(callee) or callee < routines.size)
+})
+
+// A case's name is the code that a client sees.
+pub type Fault =
+  | bad_syntax
+  | duplicate_name
+  | unknown_function
+  | call_to_handler
+  | no_handler
+
+pub data Refusal { fault: Fault, line: Int, detail: Text }
