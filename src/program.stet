@@ -20,5 +20,8 @@ pub type Fault =
   | unknown_function
   | call_to_handler
   | no_handler
+  | unmatched_unmask
+  | unbalanced_recursion
+  | nested_too_deeply
 
 pub data Refusal { fault: Fault, line: Int, detail: Text }

@@ -1,0 +1,63 @@
+import ./program { Fault }
+import ./syntax
+
+fn refusal_of(lines: [Str]) -> (Fault, Int)? {
+  _ = follow(syntax.parse(lines.join("\n"))) catch e { return (e.fault, e.line) }
+  none
+}
+
+test "masks nest, and each unmask needs one of its own" {
+  expect refusal_of([`handler h priority 1 {`, "mask mask", "unmask", "unmask }"]) is none
+  expect refusal_of([`handler h priority 1 {`, "mask", "unmask", "unmask }"])
+    == (:unmatched_unmask, 4)
+}
+
+test "a later mask doesn't match an unmask" {
+  expect refusal_of([`handler h priority 1 {`, "unmask", "mask }"]) == (:unmatched_unmask, 2)
+}
+
+test "a handler may end with interrupts masked, which matches nothing in the next" {
+  expect refusal_of([`handler h priority 1 { mask }`]) is none
+  expect refusal_of([`handler h priority 1 { mask }`, `handler g priority 2 { unmask }`])
+    == (:unmatched_unmask, 2)
+}
+
+const lock = `function lock { mask }`
+const unlock = `function unlock { unmask }`
+
+test "a mask carries across calls and returns" {
+  body = each("call lock call unlock", "mask call unlock", "call lock call unlock call lock unmask")
+  expect refusal_of([lock, unlock, "handler h priority 1 \{ {body} }"]) is none
+}
+
+test "an unmask is refused if any one path to it has no mask" {
+  matched = `handler h priority 1 { call lock call unlock }`
+  unmatched = each("call unlock", "mask call unlock call unlock")
+  expect refusal_of([lock, unlock, matched, "handler g priority 2 \{ {unmatched} }"])
+    == (:unmatched_unmask, 2)
+}
+
+test "the line is that of the first unmask to run out of masks" {
+  lines = [`handler h priority 1 { mask call f }`, `function f { unmask`, "unmask", "unmask }"]
+  expect refusal_of(lines) == (:unmatched_unmask, 3)
+}
+
+test "a function that nothing calls has no mask before it" {
+  expect refusal_of([`handler h priority 1 { }`, unlock]) == (:unmatched_unmask, 2)
+}
+
+test "a recursive function has to leave the mask as it found it" {
+  handler = `handler h priority 1 { mask call f }`
+  expect refusal_of([handler, `function f { call lock call f call unlock }`, lock, unlock]) is none
+  expect refusal_of([handler, `function f { mask call f }`]) == (:unbalanced_recursion, 2)
+  expect refusal_of([handler, `function f { call g }`, `function g { call f mask }`])
+    == (:unbalanced_recursion, 3)
+  expect refusal_of([handler, `function f {`, "unmask call f mask }"]) == (:unmatched_unmask, 3)
+}
+
+test "a depth that doubles with each call is refused before it overflows" {
+  var lines: List<Text> = ["function f0 \{ {each("mask", "unmask")} }"]
+  for n in 1..=70 { lines.push("function f{n} \{ call f{n - 1} call f{n - 1} }") }
+  lines.push(`handler h priority 1 { call f70 }`)
+  expect refusal_of([lines.join("\n")]) == (:nested_too_deeply, 31)
+}
