@@ -9,9 +9,10 @@ pub data Statement { line: Int, action: Action }
 pub data Routine { name: Text, line: Int, priority: Int?, body: List<Statement> }
 
 // The routines are in the order of the source.
-pub data Program { routines: List<Routine> } where routines.all(routine => {
-  routine.body.all(statement => statement.action is not :call(callee) or callee < routines.size)
-})
+pub data Program { routines: List<Routine> }
+  where routines.all(routine => {
+    routine.body.all(statement => statement.action is not :call(callee) or callee < routines.size)
+  })
 
 // A case's name is the code that a client sees.
 pub type Fault =
