@@ -4,7 +4,7 @@
 // Interrupts are unmasked at depth 0, where each handler starts. The depth carries across calls and
 // returns. What a routine does to it is the same for every caller, so each is worked out only once.
 import graph { Graph }
-import ./program { Action, Program, Refusal, Routine }
+import ./program { Action, Program, Refusal, Routine, Statement }
 
 // What running a routine or a statement does to the depth.
 pub data Effect {
@@ -22,12 +22,57 @@ pub type Followed {
   // For each routine, the depth before each statement and at the end, counted from its start.
   pub readonly depths: List<List<Int>>,
 }
+  claim @effects.size == @program.routines.size and @depths.size == @program.routines.size
+  claim every index in 0..@program.routines.size {
+    describes(@effects[index], @depths[index], @program.routines[index].body, @effects)
+  }
+  // Each handler can start unmasked.
+  claim every index in 0..@program.routines.size {
+    if @program.routines[index].priority is not none { @effects[index].needs == 0 }
+  }
+
+// What a statement does to the depth, and the depth that it needs.
+pub spec fn shift_of(action: Action, effects: [Effect]) -> Int {
+  match action {
+    :mask => 1
+    :unmask => -1
+    :call(callee) => effects.get(callee)?.shift else 0
+  }
+}
+
+pub spec fn needs_of(action: Action, effects: [Effect]) -> Int {
+  match action {
+    :mask => 0
+    :unmask => 1
+    :call(callee) => effects.get(callee)?.needs else 0
+  }
+}
+
+// `depths` adds up the body's statements, and none of them needs more than the routine is given.
+pub spec fn describes(effect: Effect, depths: [Int], body: [Statement], effects: [Effect]) -> Bool {
+  depths.size == body.size + 1
+    and depths[0] == 0
+    and depths[body.size] == effect.shift
+    and effect.needs >= 0
+    and every at in 0..body.size {
+      depths[at + 1] == depths[at] + shift_of(body[at].action, effects)
+        and effect.needs + depths[at] >= needs_of(body[at].action, effects)
+    }
+}
 
 pub fn follow(take program: Program) -> Followed {
+  claim if succeeds { result.program == old program }
+
   effects = effects_of(program)
   is_called = called_routines(program)
   var depths = List<List<Int>>()
   for index, routine in program.routines {
+    invariant depths.size == index
+    invariant every done in 0..index {
+      describes(effects[done], depths[done], program.routines[done].body, effects)
+        and (program.routines[done].priority is none or effects[done].needs == 0)
+    }
+
     walk = walk_body(routine, effects)
     if walk.effect != effects[index] { panic("a routine was walked before one of its callees") }
 
@@ -58,8 +103,14 @@ data Walk { effect: Effect, depths: List<Int> }
 
 // Works out what a routine does, given what its callees do.
 fn walk_body(routine: Routine, effects: [Effect]) -> Walk {
+  claim if succeeds {
+    describes(result.effect, result.depths, routine.body, effects)
+  }
+
   var depths: List<Int> = [0], depth = 0, needs = 0
-  for statement in routine.body {
+  for at, statement in routine.body {
+    invariant describes(Effect { needs, shift: depth }, depths, routine.body[..at], effects)
+
     effect = effect_of(statement.action, effects)
     needs = max(needs, effect.needs - depth)
     depth += effect.shift
@@ -77,6 +128,8 @@ fn walk_body(routine: Routine, effects: [Effect]) -> Walk {
 // Works out every routine's effect, callees first. Nothing says how deep a recursion goes, so a
 // recursive function is taken to have no effect, and is refused if its body has one.
 fn effects_of(program: Program) -> List<Effect> {
+  claim if succeeds { result.size == program.routines.size }
+
   calls = call_graph(program)
   components = calls.strongly_connected_components()
   var effects = List.filled(program.routines.size, Effect {})
