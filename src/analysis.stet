@@ -1,6 +1,7 @@
 // Decides which functions are reported.
+import ./call_paths { Path }
 import ./masks { Followed }
-import ./reach { Path, priority_of, Reach }
+import ./reach { priority_of, Reach }
 import ./syntax
 
 pub type Analysis { pub readonly followed: Followed, preempted: Reach, preempting: Reach }

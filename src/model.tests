@@ -2,7 +2,7 @@
 // model shares no code with it, and each statement has a line of its own.
 import random
 import ./analysis
-import ./reach { Path }
+import ./call_paths { Path }
 
 type Op = call(Int) | mask | unmask
 data Sketch { priority: Int?, body: List<Op> }

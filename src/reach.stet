@@ -1,16 +1,11 @@
 // Finds, for every routine at once, the handler that best plays one role in a preemption, and a
 // shortest path from it. It visits each statement once, however many handlers there are.
+import ./call_paths { Path, Site }
 import ./masks { Followed }
 
 pub type Role =
   | preempted   // The lowest-priority handler that gets there with no mask to spare.
   | preempting  // The highest-priority handler that gets there at all.
-
-// A statement: its routine, and its index in that routine's body.
-pub data Site { routine: Size, at: Size }
-
-// The calls that lead from a handler to a routine, in the order that they're made.
-pub data Path { handler: Size, calls: List<Site> }
 
 // How a routine was reached. `from` is the call to it, which the handler itself doesn't have.
 pub data Visit { handler: Size, from: Site? }
