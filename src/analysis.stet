@@ -1,13 +1,24 @@
 // Decides which functions are reported.
-import ./call_paths { Path }
+import ./call_paths { depth_after, leads_to, Path, priority }
 import ./masks { Followed }
 import ./reach { priority_of, Reach }
 import ./syntax
 
 pub type Analysis { pub readonly followed: Followed, preempted: Reach, preempting: Reach }
+  claim reach.is_sound(@preempted.visits, @followed, :preempted)
+  claim reach.is_sound(@preempting.visits, @followed, :preempting)
 
 // Why a function is reported: one handler may be inside it when the other enters it.
 pub data Hazard { preempted: Path, preempting: Path }
+
+// The spec's rule. Both paths lead to the function, the first gets there with interrupts unmasked,
+// and the second is from a handler of strictly higher priority.
+pub spec fn is_hazard(followed: Followed, function: Int, low: Path, high: Path) -> Bool {
+  leads_to(followed, low.handler, low.calls, function)
+    and leads_to(followed, high.handler, high.calls, function)
+    and depth_after(followed, low.calls) == 0
+    and priority(followed, low.handler) < priority(followed, high.handler)
+}
 
 pub fn analyze(source: Str) -> Analysis { Analysis(masks.follow(syntax.parse(source))) }
 
@@ -30,11 +41,22 @@ pub fn Analysis.is_reported(self, function: Size) -> Bool {
 // Returns none if the function isn't reported. The paths can be as long as the program, so they're
 // only built here.
 pub fn Analysis.hazard(self, function: Size) -> Hazard? {
-  if not @is_reported(function) { return none }
-  Hazard {
-    preempted: try @preempted.path_to(function),
-    preempting: try @preempting.path_to(function),
+  claim (result is not none) == @is_reported(function)
+  claim if result is some(found) {
+    is_hazard(@followed, function, found.preempted, found.preempting)
   }
+
+  // No handler preempts itself.
+  claim if result is some(found) { found.preempted.handler != found.preempting.handler }
+
+  if not @is_reported(function) { return none }
+  preempted = try @preempted.path_to(function)
+  preempting = try @preempting.path_to(function)
+  proof reach.trail_is_a_path(@preempted.visits, @followed, :preempted, preempted.calls, function)
+  proof reach.trail_is_a_path(
+    @preempting.visits, @followed, :preempting, preempting.calls, function,
+  )
+  Hazard { preempted, preempting }
 }
 
 // In the order of the source.
