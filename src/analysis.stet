@@ -7,6 +7,8 @@ import ./syntax
 pub type Analysis { pub readonly followed: Followed, preempted: Reach, preempting: Reach }
   claim reach.is_sound(@preempted.visits, @followed, :preempted)
   claim reach.is_sound(@preempting.visits, @followed, :preempting)
+  claim reach.is_complete(@preempted.visits, @followed, :preempted)
+  claim reach.is_complete(@preempting.visits, @followed, :preempting)
 
 // Why a function is reported: one handler may be inside it when the other enters it.
 pub data Hazard { preempted: Path, preempting: Path }
@@ -23,6 +25,8 @@ pub spec fn is_hazard(followed: Followed, function: Int, low: Path, high: Path) 
 pub fn analyze(source: Str) -> Analysis { Analysis(masks.follow(syntax.parse(source))) }
 
 fn Analysis.new(take followed: Followed) -> Analysis {
+  claim result.followed == old followed
+
   preempted = reach.search(followed, :preempted)
   preempting = reach.search(followed, :preempting)
   Analysis { followed, preempted, preempting }
@@ -36,6 +40,21 @@ pub fn Analysis.is_reported(self, function: Size) -> Bool {
   // A function that needs a mask is only ever entered with one.
   @followed.effects[function].needs == 0
     and priority_of(@followed, low.handler) < priority_of(@followed, high.handler)
+}
+
+// No hazard is missed, whichever two paths make it.
+pub proof fn every_hazard_is_reported(analysis: Analysis, function: Size, low: Path, high: Path) {
+  require is_hazard(analysis.followed, function, low, high)
+  claim analysis.is_reported(function)
+
+  followed = analysis.followed
+  call_paths.needs_are_met(followed, low.handler, low.calls, function)
+  reach.path_is_covered(
+    analysis.preempted.visits, followed, :preempted, low.handler, low.calls, function,
+  )
+  reach.path_is_covered(
+    analysis.preempting.visits, followed, :preempting, high.handler, high.calls, function,
+  )
 }
 
 // Returns none if the function isn't reported. The paths can be as long as the program, so they're
@@ -61,6 +80,12 @@ pub fn Analysis.hazard(self, function: Size) -> Hazard? {
 
 // In the order of the source.
 pub fn Analysis.reported_names(self) -> List<Text> {
+  spec routines = @followed.program.routines
+  claim every name: Text {
+    result.has(name)
+      == any index in 0..routines.size { routines[index].name == name and @is_reported(index) }
+  }
+
   var names = List<Text>()
   for index, routine in @followed.program.routines {
     if @is_reported(index) { names.push(routine.name) }

@@ -35,21 +35,70 @@ pub spec fn is_sound(visits: [Visit?], followed: Followed, role: Role) -> Bool {
   }
 }
 
+// Whether a routine was visited by `rival`, or by a handler that plays the role at least as well.
+pub spec fn is_covered(
+  visits: [Visit?],
+  followed: Followed,
+  role: Role,
+  routine: Int,
+  rival: Int,
+) -> Bool {
+  visits.get(routine) is some(some(visit)) and match role {
+    :preempted => priority(followed, visit.handler) <= priority(followed, rival)
+    :preempting => priority(followed, visit.handler) >= priority(followed, rival)
+  }
+}
+
+// The search has gone along each call from a visited routine, apart from those that are pending.
+pub spec fn is_closed(visits: [Visit?], followed: Followed, role: Role, pending: [Size]) -> Bool {
+  every site: Site, callee: Size {
+    if follows(followed, role, site, callee) and visits.get(site.routine) is some(some(visit)) {
+      pending.has(site.routine) or is_covered(visits, followed, role, callee, visit.handler)
+    }
+  }
+}
+
+pub spec fn is_complete(visits: [Visit?], followed: Followed, role: Role) -> Bool {
+  is_closed(visits, followed, role, []) and every handler in 0..followed.program.routines.size {
+    if is_handler(followed, handler) { is_covered(visits, followed, role, handler, handler) }
+  }
+}
+
+// No handler that has had its turn plays the role worse than this one.
+spec fn is_next(visits: [Visit?], followed: Followed, role: Role, handler: Int) -> Bool {
+  every routine in 0..visits.size {
+    visits[routine] is none or is_covered(visits, followed, role, routine, handler)
+  }
+}
+
+spec fn keeps(before: [Visit?], after: [Visit?]) -> Bool {
+  after.size == before.size and every routine in 0..before.size {
+    before[routine] is none or after[routine] == before[routine]
+  }
+}
+
 pub fn search(followed: Followed, role: Role) -> Reach {
   claim is_sound(result.visits, followed, role)
+  claim is_complete(result.visits, followed, role)
 
   routines = followed.program.routines
   var handlers = List<Size>()
   for index, routine in routines {
     invariant every handler in handlers { is_handler(followed, handler) }
+    invariant every done in 0..index {
+      if is_handler(followed, done) { handlers.has(done) }
+    }
 
     if routine.priority is not none { handlers.push(index) }
   }
 
   // The best handler goes first, so whoever reaches a routine first keeps it.
   var visits: List<Visit?> = List.filled(routines.size, none)
-  for handler in handlers.sorted_by(handler => rank(followed, role, handler)) {
-    invariant is_sound(visits, followed, role)
+  handlers.sort_by(handler => rank(followed, role, handler))
+  for turn, handler in handlers {
+    invariant is_sound(visits, followed, role) and is_closed(visits, followed, role, [])
+    invariant every done in handlers[..turn] { is_covered(visits, followed, role, done, done) }
+    invariant turn == handlers.size or is_next(visits, followed, role, handlers[turn])
 
     if visits[handler] is none { visit_from(handler, followed, role, edit visits) }
   }
@@ -73,13 +122,20 @@ fn rank(followed: Followed, role: Role, handler: Size) -> Int {
 fn visit_from(handler: Size, followed: Followed, role: Role, edit visits: List<Visit?>) {
   proved require is_sound(visits, followed, role)
   proved require is_handler(followed, handler) and visits[handler] is none
-  claim is_sound(visits, followed, role)
+  proved require is_closed(visits, followed, role, []) and is_next(visits, followed, role, handler)
+  claim is_sound(visits, followed, role) and is_closed(visits, followed, role, [])
+  claim is_next(visits, followed, role, handler) and keeps(old visits, visits)
+  claim visits[handler] is not none
 
   visits[handler] = Visit { handler, from: none }
   var queue: List<Size> = [handler], next = 0
   while next < queue.size {
     invariant is_sound(visits, followed, role)
     invariant every queued in queue { queued < visits.size and visits[queued]?.handler == handler }
+    invariant next <= queue.size
+    invariant is_closed(visits, followed, role, queue[next..])
+    invariant is_next(visits, followed, role, handler) and keeps(old visits, visits)
+    invariant visits[handler] is not none
 
     routine = queue[next]
     for at in 0..followed.program.routines[routine].body.size {
@@ -88,7 +144,16 @@ fn visit_from(handler: Size, followed: Followed, role: Role, edit visits: List<V
         queued < visits.size and visits[queued]?.handler == handler
       }
 
-      invariant visits[routine]?.handler == handler
+      invariant next < queue.size and queue[next] == routine
+      invariant is_closed(visits, followed, role, queue[next..])
+      invariant is_next(visits, followed, role, handler) and keeps(old visits, visits)
+      invariant visits[handler] is not none
+      invariant every done in 0..at {
+        if followed.program.routines[routine].body[done].action is :call(callee)
+            and follows(followed, role, Site { routine, at: done }, callee) {
+          visits[callee] is not none
+        }
+      }
 
       site = Site { routine, at }
       if step_from(site, followed, role) is some(callee) and visits[callee] is none {
@@ -110,6 +175,26 @@ fn step_from(site: Site, followed: Followed, role: Role) -> Size? {
   :call(callee) = followed.program.routines[site.routine].body[site.at].action else return none
   depth = followed.effects[site.routine].needs + followed.depths[site.routine][site.at]
   if role is :preempting or depth == followed.effects[callee].needs { callee } else { none }
+}
+
+// The search misses no path: a preempted handler's if it has no mask to spare, or any other's.
+pub proof fn path_is_covered(
+  visits: [Visit?],
+  followed: Followed,
+  role: Role,
+  handler: Int,
+  calls: [Site],
+  end: Int,
+) {
+  require is_complete(visits, followed, role), leads_to(followed, handler, calls, end)
+  require role is :preempting or depth_after(followed, calls) == needs(followed, end)
+  claim is_covered(visits, followed, role, end, handler)
+
+  if calls.last() is some(last) {
+    call_paths.needs_are_met(followed, handler, calls[..calls.size - 1], last.routine)
+    path_is_covered(visits, followed, role, handler, calls[..calls.size - 1], last.routine)
+    prove follows(followed, role, last, end)
+  }
 }
 
 // Whether these are the calls that the visits record, on the way to `end`.
