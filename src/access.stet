@@ -3,9 +3,11 @@
 //
 // A member may do anything with their own rows, and nothing with anyone else's.
 
+import error
 import server/http
-import server/private_rows { Reader }
+import server/private_rows { Private, Reader }
 import server/saved_state { Tx }
+import ./state { State, Submission }
 
 // Who is asking. The field is private, so that handlers can't test a role or read a row themselves.
 pub check Viewer { reader: Reader }
@@ -29,3 +31,15 @@ pub fn Viewer.member(self) -> Str { @reader.owner }
 
 // The key of one of those rows.
 pub fn Viewer.key(self, id: Str) -> (Text, Text) { (@member(), id) }
+
+// Returns none if the viewer may not see this row.
+pub fn open<T: Copy + Owned>(viewer: Viewer, stored: Private<T>) -> T? {
+  claim if result is not none { stored.owner == viewer.reader.owner }
+
+  stored.read(viewer.reader)
+}
+
+// Someone else's submission gets 404, as if it didn't exist.
+pub fn submission(state: State, viewer: Viewer, id: Str) -> Submission {
+  error.found(open(viewer, error.found(state.submissions.get(viewer.key(id)))))
+}

@@ -1,7 +1,9 @@
 // These tests run the real server on a simulated network, disk and clock.
+import tasks
 import server/access_test { Customer }
 import server/request_search
 import server/scenarios { Reply, TestClient, anonymous, as_user, day, kill, start, wait }
+import server/two_worlds
 
 with scenarios
 
@@ -21,6 +23,57 @@ fn submit(client: TestClient, source: Str) -> Reply {
 }
 
 const safe_program = "handler timer priority 1 \{ }"
+
+// A program in which these functions are reported.
+fn sharing(functions: [Str]) -> Text {
+  calls = functions.map(name => "call {name}").join(" ")
+  definitions = functions.map(name => "function {name} \{ }").join("\n")
+  "handler timer priority 1 \{ {calls} }\nhandler uart priority 2 \{ {calls} }\n{definitions}"
+}
+
+test "a submission's reports are counted, and it can be looked up" {
+  with_server(() => {
+    ann = sign_up("ann")
+    reply = ann.post("/submissions?project=pump&commit=9f2c", sharing(["log", "send"]), :text)
+    expect reply.status() == 201 and reply.int_at("report_count") == 2
+    expect reply.text_at("project") == "pump" and reply.text_at("commit") == "9f2c"
+    expect ann.get("/submissions/{reply.text_at("id")}").body == reply.body
+    expect sign_up("bo").get("/submissions/{reply.text_at("id")}").status() == 404
+  })
+}
+
+test "an unmatched unmask is refused with its line, and nothing is saved" {
+  with_server(() => {
+    ann = sign_up("ann")
+    reply = submit(ann, sharing(["log"]) + "\nhandler dma priority 3 \{\n  unmask\n}")
+    expect reply.status() == 422 and reply.text_at("error") == "unmatched_unmask"
+    expect reply.int_at("line") == 5 and reply.text_at("message").starts_with("line 5: ")
+    expect ann.get("/submissions").int_at("submissions.size") == 0
+  })
+}
+
+test "a byte that isn't UTF-8 may be in a comment, and nowhere else" {
+  with_server(() => {
+    (ann, path) = (sign_up("ann"), "/submissions?project=pump")
+    expect ann.call_with_bytes("POST", path, concat([safe_program, "# ", [0xb5]])).status() == 201
+    expect ann.call_with_bytes("POST", path, concat([safe_program, "\n", [0xb5]])).int_at("line")
+      == 2
+  })
+}
+
+test "submissions are listed newest first, in pages, and by project" {
+  with_server(() => {
+    ann = sign_up("ann")
+    ids = ["pump", "fan", "pump"].map(
+      name => ann.post("/submissions?project={name}", safe_program, :text).text_at("id")
+    )
+    expect ann.get("/submissions").text_at("submissions.1.id") == ids[1]
+    first = ann.get("/submissions?project=pump&limit=1")
+    expect first.text_at("submissions.0.id") == ids[2]
+    second = ann.get("/submissions?project=pump&from={first.text_at("next")}")
+    expect second.int_at("submissions.size") == 1 and second.text_at("submissions.0.id") == ids[0]
+  })
+}
 
 test "a submission is saved once for each idempotency key, and survives a crash" {
   with_server(() => {
@@ -42,10 +95,33 @@ test "a submission needs a member and a project's name" {
   })
 }
 
-// The next two tests find each route by themselves, and copy these requests.
+fn submit_once(client: TestClient, i: Int) -> Reply {
+  submit(client.with_header("idempotency-key", "key-{i}"), sharing(["log"]))
+}
+
+// This runs many times, each with a different fault: a crash, a power loss, a full disk or a failed
+// sync.
+test "whatever fails, an acknowledged submission is kept and a retry doesn't save it twice" {
+  with_server(() => {
+    ann = sign_up("ann")
+    replies = simulate(() => tasks.map_index(3, i => submit_once(ann, i)))
+    for reply in replies {
+      if reply.end is :status(201) {
+        expect ann.get("/submissions/{reply.text_at("id")}").body == reply.body
+      }
+    }
+
+    retries = tasks.map_index(3, i => submit_once(ann, i))
+    expect retries.all(reply => reply.status() == 201)
+    expect ann.get("/submissions").int_at("submissions.size") == 3
+  })
+}
+
+// The next three tests find each route by themselves, and copy these requests.
 fn set_up_customer(name: Str) -> Customer {
   (owner, spare) = (sign_up(name), log_in(name))
-  expect submit(owner, safe_program).status() == 201
+  source = sharing(["{name}_log"])
+  expect owner.post("/submissions?project=pump&commit={name}", source, :text).status() == 201
   Customer { people: [owner], leavers: [(spare, spare.new_request("POST", "/logout", ""))] }
 }
 
@@ -57,6 +133,16 @@ test "each route keeps customers apart" {
 // This fails if a generated request breaks a rule in state.stet, causes a panic or gets a 500.
 test "no sequence of requests breaks a rule" (seed: request_search.Seed) {
   request_search.run(with_server, seed, set_up_customer)
+}
+
+// This runs in two worlds, and Ann submits her program in only one.
+test "nobody else can tell that Ann has submitted a program" {
+  two_worlds.run(with_server, worlds => {
+    (ann, bo) = (set_up_customer("ann").people[0], set_up_customer("bo").people[0])
+    _ = worlds.secretly(owner: ann, outsiders: [bo, anonymous()], () => submit(ann, sharing([
+      "secret",
+    ])))
+  })
 }
 
 test "an old session needs the password to delete the account" {

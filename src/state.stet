@@ -18,6 +18,7 @@ pub data Submission {
   commit: Commit?,
   submitted_at: Moment,
   source_bytes: Size,
+  report_count: Size,
 }
 
 // A row's key is its owner and its id. Any module can find, count, save and remove a `Private` row,

@@ -13,7 +13,13 @@ fn is_allowed(user_id: Str, make_edit: fn(edit State)) -> Bool {
 }
 
 fn sample() -> Submission {
-  Submission { project: "pump", commit: none, submitted_at: Moment.epoch(), source_bytes: 1 }
+  Submission {
+    project: "pump",
+    commit: none,
+    submitted_at: Moment.epoch(),
+    source_bytes: 1,
+    report_count: 0,
+  }
 }
 
 fn add_submission(edit state: State, owner: Str, number: Int) {

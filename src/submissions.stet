@@ -1,31 +1,55 @@
-// The routes for submitting programs.
+// The routes for submitting programs, and for looking at past submissions.
 import json { Json }
 import server/http { Created, Reply, Request, Response, SignedIn }
 import server/private_rows { Private }
 import server/verbs { Verbs }
 import ./access
+import ./analysis
+import ./program { Refusal }
 import ./state { Commit, database, ProjectName, Submission }
 
 const max_source_bytes = 4 << 20
 
 pub fn add_routes(edit router: http.Router<Text>) {
+  router.read("GET /submissions", list)
+  router.read("GET /submissions/:id", show)
   router.with(http.Options { max_body: max_source_bytes }, group => {
     group.write("POST /submissions", submit)
   })
 }
 
 // Responses have their own type, so that a field added to the stored row isn't sent by accident.
-data Summary { id: Text, project: Text, commit: Text?, submitted_at: Moment }
+data Summary { id: Text, project: Text, commit: Text?, submitted_at: Moment, report_count: Int }
 Summary is Json { writes_null = true }
 
 fn summary_of(id: Str, submission: Submission) -> Summary {
-  Submission { project, commit, submitted_at, .. } = submission
-  Summary { id, project, commit, submitted_at }
+  Submission { project, commit, submitted_at, report_count, .. } = submission
+  Summary { id, project, commit, submitted_at, report_count }
+}
+
+// The server's usual error, with a line.
+data Refused is Json { error: Text, message: Text, line: Int }
+
+fn refusal_response(refusal: Refusal) -> Response {
+  Refusal { fault, line, detail } = refusal
+  http.json(422, json.encode(Refused { error: fault.name, message: "line {line}: {detail}", line }))
+}
+
+type Outcome = reported(List<Text>) | refused(Refusal)
+
+fn outcome_of(source: [u8]) -> Outcome {
+  found = analysis.analyze(source.utf8_lossy()) catch refusal { return :refused(refusal) }
+  :reported(found.reported_names())
 }
 
 data Origin is http.Query { project: ProjectName, commit: Commit? }
 
 fn submit(caller: SignedIn<Text>, request: Request, origin: Origin, body: http.Body) -> Response {
+  reported = match request.compute(() => outcome_of(body.bytes)) {
+    :reported(names) => names
+    :refused(refusal) => return refusal_response(refusal)
+  }
+
   database.write(request, caller, (state, tx) => {
     viewer = access.writer_for(tx)
     id = tx.new_id()
@@ -34,9 +58,38 @@ fn submit(caller: SignedIn<Text>, request: Request, origin: Origin, body: http.B
       commit: origin.commit,
       submitted_at: tx.now,
       source_bytes: body.bytes.size,
+      report_count: reported.size,
     }
 
     state.submissions.insert(viewer.key(id), Private(tx.user_id, submission))
     Created(summary_of(id, submission)).respond()
+  })
+}
+
+fn show(caller: SignedIn<Text>, request: Request, id: Str) -> Summary {
+  database.read(
+    request,
+    state => summary_of(id, access.submission(state, access.viewer_for(caller), id)),
+  )
+}
+
+type PageSize = Int where 1 <= it <= 200
+data Wanted is http.Query { project: ProjectName?, from: Text = "", limit: PageSize = 50 }
+
+data Summaries { submissions: List<Summary>, next: Text? }
+Summaries is Json { writes_null = true }
+
+// The newest come first.
+fn list(caller: SignedIn<Text>, request: Request, wanted: Wanted) -> Summaries {
+  database.read(request, state => {
+    viewer = access.viewer_for(caller)
+    rows = state.submissions.all().under(viewer.member()).reversed()
+    page = rows.page(wanted.from, wanted.limit, ((_, id), stored) => {
+      submission = try access.open(viewer, stored)
+      is_wanted = wanted.project is none or wanted.project == submission.project
+      if is_wanted { summary_of(id, submission) } else { none }
+    })
+
+    Summaries { submissions: page.items, next: page.next }
   })
 }
