@@ -1,0 +1,49 @@
+const source = """
+  handler timer priority 1 \{
+    mask call flush unmask
+    call log
+  }
+  handler uart priority 2 \{ call flush call log }
+  function log \{
+    call flush
+  }
+  function unused \{ }
+  function flush \{ }
+  """
+
+test "a report names each call on its two paths, and its line" {
+  reports = page(analysis.analyze(source), 0, 1000).reports
+  expect reports.map(report => report.function) == ["log", "flush"]
+  expect reports[1] == Report {
+    function: "flush",
+    line: 10,
+    preempted: Witness {
+      handler: "timer",
+      priority: 1,
+      path: [Step { call: "log", line: 3 }, Step { call: "flush", line: 7 }],
+    },
+    preempting: Witness { handler: "uart", priority: 2, path: [Step { call: "flush", line: 5 }] },
+  }
+}
+
+test "pages of any size add up to all of the reports" (max_bytes: u16) {
+  var lines: List<Text> = [`handler a priority 1 { call f0 } handler b priority 2 { call f0 }`]
+  for n in 0..20 {
+    lines.push("function f{n} \{ call f{(n + 1) % 20} } function unused{n} \{ }")
+  }
+
+  found = analysis.analyze(lines.join("\n"))
+
+  var names = List<Text>(), next: Int? = 0
+  while next is some(from) {
+    part = page(found, from, max_bytes)
+    expect not part.reports.is_empty()
+    expect json.encode(part.reports[..part.reports.size - 1]).size <= Int(max_bytes) + 2
+    names.append(part.reports.map(report => report.function))
+    next = part.next
+  }
+
+  expect names == List.filled_by(20, n => "f{n}")
+}
+
+expect page(analysis.analyze(source), 99, 1000) == Page { reports: [], next: none }
