@@ -7,7 +7,7 @@ import error
 import server/http
 import server/private_rows { Private, Reader }
 import server/saved_state { Tx }
-import ./state { State, Submission }
+import ./state { Contents, State, Submission }
 
 // Who is asking. The field is private, so that handlers can't test a role or read a row themselves.
 pub check Viewer { reader: Reader }
@@ -42,4 +42,8 @@ pub fn open<T: Copy + Owned>(viewer: Viewer, stored: Private<T>) -> T? {
 // Someone else's submission gets 404, as if it didn't exist.
 pub fn submission(state: State, viewer: Viewer, id: Str) -> Submission {
   error.found(open(viewer, error.found(state.submissions.get(viewer.key(id)))))
+}
+
+pub fn contents(state: State, viewer: Viewer, id: Str) -> Contents {
+  error.found(open(viewer, error.found(state.contents.get(viewer.key(id)))))
 }

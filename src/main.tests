@@ -42,6 +42,23 @@ test "a submission's reports are counted, and it can be looked up" {
   })
 }
 
+test "a submission's reports have a path from each handler, even after a crash" {
+  with_server(() => {
+    ann = sign_up("ann")
+    id = submit(ann, sharing(["log"])).text_at("id")
+    kill()
+    start([])
+    expect ann.get("/submissions/{id}/reports").body
+      == [
+        `{"reports":[{"function":"log","line":3,`,
+        `"preempted":{"handler":"timer","priority":1,"path":[{"call":"log","line":1}]},`,
+        `"preempting":{"handler":"uart","priority":2,"path":[{"call":"log","line":2}]}}],`,
+        `"next":null}`,
+      ].join("")
+    expect sign_up("bo").get("/submissions/{id}/reports").status() == 404
+  })
+}
+
 test "an unmatched unmask is refused with its line, and nothing is saved" {
   with_server(() => {
     ann = sign_up("ann")
@@ -108,6 +125,7 @@ test "whatever fails, an acknowledged submission is kept and a retry doesn't sav
     for reply in replies {
       if reply.end is :status(201) {
         expect ann.get("/submissions/{reply.text_at("id")}").body == reply.body
+        expect ann.get("/submissions/{reply.text_at("id")}/reports").int_at("reports.size") == 1
       }
     }
 

@@ -21,9 +21,16 @@ pub data Submission {
   report_count: Size,
 }
 
+// The large part of a submission, which is kept on disk. Its witness paths can be far larger than
+// its source, so they aren't stored, and are worked out again when they're asked for.
+pub data Contents { source: List<u8> }
+
 // A row's key is its owner and its id. Any module can find, count, save and remove a `Private` row,
 // but can only look inside one through access.stet.
-pub type State { pub submissions: store.Table<(Text, Text), Private<Submission>> = store.Table() }
+pub type State {
+  pub submissions: store.Table<(Text, Text), Private<Submission>> = store.Table(),
+  pub contents: store.Table<(Text, Text), Private<Contents>, store.OnDisk> = store.Table(),
+}
 
 pub State is store.Tables
 
@@ -31,10 +38,17 @@ pub const database = saved_state.Database<State>.new()
 
 const max_submissions = 10_000
 
-// Deletes a removed member's rows. The library calls it as that member.
-pub fn State.remove_member(edit self, edit tx: Tx, _member_id: Str) {
-  State { submissions: _ } = self  // A new table won't compile until it's listed here.
-  _ = @submissions.remove_range(:under(tx.user_id))
+pub fn State.remove_submission(edit self, key: (Text, Text)) {
+  @submissions.remove(key)
+  @contents.remove(key)
+}
+
+// Deletes some of a removed member's rows, and returns whether any are left. The batches are small
+// because the rules read each row that's removed. The library calls it as that member.
+pub fn State.remove_member(edit self, edit tx: Tx, _member_id: Str) -> Bool {
+  State { submissions: _, contents: _ } = self  // A new table won't compile until it's listed here.
+  for key in @submissions.all().under(tx.user_id).limit(8).keys() { @remove_submission(key) }
+  @submissions.count_under(tx.user_id) > 0
 }
 
 // Whether a change touched only this member's rows, and left them as the owner of each.
@@ -54,11 +68,22 @@ pub State is saved_state.Stored {
   // This runs after every change, whichever route or job made it. If a rule is broken, nothing is
   // saved.
   fn rules(before: State, after: State, edit tx: Tx) {
-    State { submissions } = after  // A new table won't compile until it's listed here.
+    State { submissions, contents } = after  // A new table won't compile until it's listed here.
     member = copy tx.user_id
 
     only_own_rows = has_only_own_changes(before.submissions, submissions, member)
+      and has_only_own_changes(before.contents, contents, member)
     tx.guard_rule("a member can change only their own rows", only_own_rows)
+
+    is_whole = submissions.all_changes(
+      before.submissions,
+      (key, _, row) => contents.has(key) == (row is not none),
+    )
+      and contents.all_changes(
+        before.contents,
+        (key, _, row) => submissions.has(key) == (row is not none),
+      )
+    tx.guard_rule("a submission and its contents are saved and removed together", is_whole)
 
     count = submissions.count_under(member)
     tx.guard_rule(

@@ -24,13 +24,24 @@ fn sample() -> Submission {
 
 fn add_submission(edit state: State, owner: Str, number: Int) {
   state.submissions.put((owner, "{number}"), Private(owner, sample()))
+  state.contents.put((owner, "{number}"), Private(owner, Contents { source: [] }))
 }
 
 test "a member can change only their own rows" {
-  expect is_allowed("ann", state => state.submissions.remove(("ann", "0")))
-  expect not is_allowed("bo", state => state.submissions.remove(("ann", "0")))
+  expect is_allowed("ann", state => state.remove_submission(("ann", "0")))
+  expect not is_allowed("bo", state => state.remove_submission(("ann", "0")))
   expect not is_allowed("bo", state => add_submission(edit state, "ann", 1))
-  expect not is_allowed("bo", state => state.submissions.put(("bo", "1"), Private("ann", sample())))
+  expect not is_allowed(
+    "ann",
+    state => state.submissions.put(("ann", "0"), Private("bo", sample())),
+  )
+  contents = Private("ann", Contents { source: [1] })
+  expect not is_allowed("bo", state => state.contents.put(("ann", "0"), contents))
+}
+
+test "a submission and its contents are saved and removed together" {
+  expect not is_allowed("ann", state => state.submissions.remove(("ann", "0")))
+  expect not is_allowed("ann", state => state.contents.remove(("ann", "0")))
 }
 
 test "a member has at most 10,000 submissions" {
@@ -41,6 +52,8 @@ test "a member has at most 10,000 submissions" {
 test "a removed member's rows are deleted, and nobody else's are" {
   var state = State {}, tx = saved_state.fake_tx("ann", Moment.epoch())
   for owner in ["ann", "bo"] { add_submission(edit state, owner, 0) }
-  state.remove_member(edit tx, "ann")
+  for number in 1..20 { add_submission(edit state, "ann", number) }
+  while state.remove_member(edit tx, "ann") {}
   expect state.submissions.all().keys() == [("bo", "0")]
+  expect state.contents.all().keys() == [("bo", "0")]
 }

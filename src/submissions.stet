@@ -6,13 +6,16 @@ import server/verbs { Verbs }
 import ./access
 import ./analysis
 import ./program { Refusal }
-import ./state { Commit, database, ProjectName, Submission }
+import ./reports
+import ./state { Commit, Contents, database, ProjectName, Submission }
 
 const max_source_bytes = 4 << 20
+const page_bytes = 8 << 20
 
 pub fn add_routes(edit router: http.Router<Text>) {
   router.read("GET /submissions", list)
   router.read("GET /submissions/:id", show)
+  router.read("GET /submissions/:id/reports", show_reports)
   router.with(http.Options { max_body: max_source_bytes }, group => {
     group.write("POST /submissions", submit)
   })
@@ -62,6 +65,7 @@ fn submit(caller: SignedIn<Text>, request: Request, origin: Origin, body: http.B
     }
 
     state.submissions.insert(viewer.key(id), Private(tx.user_id, submission))
+    state.contents.insert(viewer.key(id), Private(tx.user_id, Contents { source: body.bytes }))
     Created(summary_of(id, submission)).respond()
   })
 }
@@ -71,6 +75,26 @@ fn show(caller: SignedIn<Text>, request: Request, id: Str) -> Summary {
     request,
     state => summary_of(id, access.submission(state, access.viewer_for(caller), id)),
   )
+}
+
+data WantedReports is http.Query { from: Size = 0 }
+
+fn show_reports(
+  caller: SignedIn<Text>,
+  request: Request,
+  id: Str,
+  wanted: WantedReports,
+) -> Response {
+  contents = database.read(request, state => access.contents(state, access.viewer_for(caller), id))
+  text = request.compute(() => {
+    found = analysis.analyze(contents.source.utf8_lossy()) catch _ {
+      panic("only a program that was accepted is saved")
+    }
+
+    json.encode(reports.page(found, wanted.from, page_bytes))
+  })
+
+  http.json(200, text)
 }
 
 type PageSize = Int where 1 <= it <= 200
