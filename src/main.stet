@@ -5,6 +5,7 @@ import cores
 import settings
 import system
 import server/auth
+import server/compression
 import server/config
 import server/http
 import server/members
@@ -13,6 +14,7 @@ import server/saved_state
 import server/saved_state_disk
 import ./access
 import ./accounts
+import ./keys
 import ./state { database }
 import ./submissions
 
@@ -25,7 +27,8 @@ claim never uses private_rows.read_as except [access.viewer_for, access.writer_f
 
 fn add_routes(edit router: http.Router<Text>) {
   accounts.add_routes(edit router)
-  submissions.add_routes(edit router)
+  keys.add_routes(edit router)
+  router.with(keys.allowed, group => submissions.add_routes(edit group))
   router.health("/healthz", () => true)
 }
 
@@ -58,6 +61,7 @@ fn main() {
         http.coded_errors,
         add_routes,
         store: database.upkeep(),
+        order: compression.Gzipped(),
       )
     })
   }

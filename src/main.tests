@@ -1,4 +1,5 @@
 // These tests run the real server on a simulated network, disk and clock.
+import gzip
 import tasks
 import server/access_test { Customer }
 import server/request_search
@@ -25,7 +26,7 @@ fn submit(client: TestClient, source: Str) -> Reply {
 const safe_program = "handler timer priority 1 \{ }"
 
 // A program in which these functions are reported.
-fn sharing(functions: [Str]) -> Text {
+fn sharing(functions: [Text]) -> Text {
   calls = functions.map(name => "call {name}").join(" ")
   definitions = functions.map(name => "function {name} \{ }").join("\n")
   "handler timer priority 1 \{ {calls} }\nhandler uart priority 2 \{ {calls} }\n{definitions}"
@@ -56,6 +57,20 @@ test "a submission's reports have a path from each handler, even after a crash" 
         `"next":null}`,
       ].join("")
     expect sign_up("bo").get("/submissions/{id}/reports").status() == 404
+  })
+}
+
+test "long reports are compressed for a client that accepts it" {
+  with_server(() => {
+    ann = sign_up("ann")
+    id = submit(ann, sharing(List.filled_by(200, n => "f{n}"))).text_at("id")
+    plain = ann.get("/submissions/{id}/reports")
+    expect plain.int_at("reports.size") == 200
+
+    packed = ann.with_header("accept-encoding", "gzip").get("/submissions/{id}/reports")
+    expect packed.header("content-encoding") == "gzip"
+    expect packed.bytes().size < plain.bytes().size / 10
+    expect gzip.decompress(packed.bytes(), max_output: 1 << 20) == plain.bytes()
   })
 }
 
@@ -112,6 +127,44 @@ test "a submission needs a member and a project's name" {
   })
 }
 
+fn new_key(owner: TestClient) -> Reply {
+  owner.post("/keys", "label={owner.name}+ci&password={owner.name}+password", :form)
+}
+
+fn script_with(key: Reply) -> TestClient {
+  as_user("script").with_header("authorization", "Bearer {key.text_at("key")}")
+}
+
+test "a build script submits with a key, until it's revoked" {
+  with_server(() => {
+    ann = sign_up("ann")
+    key = new_key(ann)
+    script = script_with(key)
+    id = submit(script, sharing(["log"])).text_at("id")
+    expect script.get("/submissions/{id}/reports").int_at("reports.size") == 1
+    expect ann.get("/submissions").text_at("submissions.0.id") == id
+
+    listed = ann.get("/keys")
+    expect listed.text_at("keys.0.label") == "ann ci" and not listed.contains(key.text_at("key"))
+    expect sign_up("bo").delete("/keys/{key.text_at("id")}").status() == 404
+    expect ann.delete("/keys/{key.text_at("id")}").status() == 204
+    expect submit(script, safe_program).status() == 401
+  })
+}
+
+test "making a key takes the password, and a key can't manage the account" {
+  with_server(() => {
+    ann = sign_up("ann")
+    expect ann.post("/keys", "label=ci", :form).status() == 403
+    key = new_key(ann)
+    script = script_with(key)
+    expect script.post("/keys", "label=more&password=ann+password", :form).status() == 401
+    expect script.get("/keys").status() == 401
+    expect script.delete("/keys/{key.text_at("id")}").status() == 401
+    expect script.call("DELETE", "/me", `{"password":"ann password"}`).status() == 401
+  })
+}
+
 fn submit_once(client: TestClient, i: Int) -> Reply {
   submit(client.with_header("idempotency-key", "key-{i}"), sharing(["log"]))
 }
@@ -140,7 +193,14 @@ fn set_up_customer(name: Str) -> Customer {
   (owner, spare) = (sign_up(name), log_in(name))
   source = sharing(["{name}_log"])
   expect owner.post("/submissions?project=pump&commit={name}", source, :text).status() == 201
-  Customer { people: [owner], leavers: [(spare, spare.new_request("POST", "/logout", ""))] }
+  (key, spare_key) = (new_key(owner), new_key(owner))
+  Customer {
+    people: [owner, script_with(key)],
+    leavers: [
+      (spare, spare.new_request("POST", "/logout", "")),
+      (script_with(spare_key), owner.new_request("DELETE", "/keys/{spare_key.text_at("id")}", "")),
+    ],
+  }
 }
 
 test "each route keeps customers apart" {

@@ -15,7 +15,12 @@ const page_bytes = 8 << 20
 pub fn add_routes(edit router: http.Router<Text>) {
   router.read("GET /submissions", list)
   router.read("GET /submissions/:id", show)
-  router.read("GET /submissions/:id/reports", show_reports)
+
+  // Compressing a full page may take longer than the usual limit.
+  router.with(http.Options { cpu: 2s }, group => {
+    group.read("GET /submissions/:id/reports", show_reports)
+  })
+
   router.with(http.Options { max_body: max_source_bytes }, group => {
     group.write("POST /submissions", submit)
   })
