@@ -7,7 +7,7 @@ import error
 import server/http
 import server/private_rows { Private, Reader }
 import server/saved_state { Tx }
-import ./state { Contents, State, Submission }
+import ./state { Baseline, Contents, State, Submission }
 
 // Who is asking. The field is private, so that handlers can't test a role or read a row themselves.
 pub check Viewer { reader: Reader }
@@ -46,4 +46,8 @@ pub fn submission(state: State, viewer: Viewer, id: Str) -> Submission {
 
 pub fn contents(state: State, viewer: Viewer, id: Str) -> Contents {
   error.found(open(viewer, error.found(state.contents.get(viewer.key(id)))))
+}
+
+pub fn baseline(state: State, viewer: Viewer, project: Str) -> Baseline? {
+  open(viewer, try state.baselines.get(viewer.key(project)))
 }

@@ -14,6 +14,7 @@ import server/saved_state
 import server/saved_state_disk
 import ./access
 import ./accounts
+import ./baselines
 import ./keys
 import ./state { database }
 import ./submissions
@@ -28,7 +29,11 @@ claim never uses private_rows.read_as except [access.viewer_for, access.writer_f
 fn add_routes(edit router: http.Router<Text>) {
   accounts.add_routes(edit router)
   keys.add_routes(edit router)
-  router.with(keys.allowed, group => submissions.add_routes(edit group))
+  router.with(keys.allowed, group => {
+    submissions.add_routes(edit group)
+    baselines.add_routes(edit group)
+  })
+
   router.health("/healthz", () => true)
 }
 

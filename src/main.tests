@@ -1,5 +1,6 @@
 // These tests run the real server on a simulated network, disk and clock.
 import gzip
+import json
 import tasks
 import server/access_test { Customer }
 import server/request_search
@@ -127,6 +128,68 @@ test "a submission needs a member and a project's name" {
   })
 }
 
+fn accept(client: TestClient, submission: Reply) -> Reply {
+  client.put("/baselines/pump", json.object().put("submission", submission.text_at("id")).finish())
+}
+
+fn passed(submission: Reply) -> Bool { submission.json_at("passed") == "true" }
+
+test "a build with a new report keeps failing until it's accepted" {
+  with_server(() => {
+    ann = sign_up("ann")
+    script = script_with(new_key(ann))
+    expect passed(submit(script, safe_program))
+    first = submit(script, sharing(["log"]))
+    expect not passed(first) and first.json_at("baseline") == "null"
+    expect not passed(submit(script, sharing(["log"])))
+
+    expect accept(script, first).status() == 200
+    expect ann.get("/baselines/pump").text_at("submission") == first.text_at("id")
+    moved = submit(script, "# Every line has moved.\n" + sharing(["log"]))
+    expect passed(moved) and moved.text_at("baseline") == first.text_at("id")
+
+    // One report is fixed and another appears, so their number is the same.
+    swapped = submit(script, sharing(["send"]))
+    expect not passed(swapped) and swapped.int_at("new_report_count") == 1
+
+    // A verdict isn't changed afterward.
+    expect not passed(ann.get("/submissions/{first.text_at("id")}"))
+
+    expect ann.delete("/baselines/pump").status() == 204
+    expect ann.get("/baselines/pump").status() == 404
+    expect not passed(submit(script, sharing(["log"])))
+  })
+}
+
+test "a baseline belongs to one project of one member" {
+  with_server(() => {
+    (ann, bo) = (sign_up("ann"), sign_up("bo"))
+    pump = submit(ann, sharing(["log"]))
+    expect accept(ann, pump).status() == 200
+    fan = ann.post("/submissions?project=fan", sharing(["log"]), :text)
+    expect not passed(fan) and accept(ann, fan).status() == 409
+    expect accept(bo, pump).status() == 404 and not passed(submit(bo, sharing(["log"])))
+  })
+}
+
+test "a submission that races with a new baseline is judged by the one that it names" {
+  with_server(() => {
+    ann = sign_up("ann")
+    first = submit(ann, sharing(["log"]))
+    replies = simulate(only: [], () => {
+      tasks.map_index(3, i => if i == 1 {
+        accept(ann, first)
+      } else {
+        submit(ann, sharing(["log"]))
+      })
+    })
+
+    for reply in [replies[0], replies[2]] {
+      expect passed(reply) == (reply.json_at("baseline") != "null")
+    }
+  })
+}
+
 fn new_key(owner: TestClient) -> Reply {
   owner.post("/keys", "label={owner.name}+ci&password={owner.name}+password", :form)
 }
@@ -192,7 +255,8 @@ test "whatever fails, an acknowledged submission is kept and a retry doesn't sav
 fn set_up_customer(name: Str) -> Customer {
   (owner, spare) = (sign_up(name), log_in(name))
   source = sharing(["{name}_log"])
-  expect owner.post("/submissions?project=pump&commit={name}", source, :text).status() == 201
+  submission = owner.post("/submissions?project=pump&commit={name}", source, :text)
+  expect accept(owner, submission).status() == 200
   (key, spare_key) = (new_key(owner), new_key(owner))
   Customer {
     people: [owner, script_with(key)],

@@ -19,17 +19,26 @@ pub data Submission {
   submitted_at: Moment,
   source_bytes: Size,
   report_count: Size,
+  baseline: Text?,  // The id of the submission that it was compared with.
+  new_report_count: Size,
 }
 
 // The large part of a submission, which is kept on disk. Its witness paths can be far larger than
 // its source, so they aren't stored, and are worked out again when they're asked for.
-pub data Contents { source: List<u8> }
+pub data Contents {
+  source: List<u8>,
+  reported: List<Text>,  // The names of the reported functions.
+  new: List<Text>,       // Those of them that the baseline didn't report.
+}
 
-// A row's key is its owner and its id. Any module can find, count, save and remove a `Private` row,
-// but can only look inside one through access.stet.
+pub data Baseline { submission: Text }
+
+// A row's key is its owner and its id, or a baseline's project. Any module can find, count, save
+// and remove a `Private` row, but can only look inside one through access.stet.
 pub type State {
   pub submissions: store.Table<(Text, Text), Private<Submission>> = store.Table(),
   pub contents: store.Table<(Text, Text), Private<Contents>, store.OnDisk> = store.Table(),
+  pub baselines: store.Table<(Text, Text), Private<Baseline>> = store.Table(),
 }
 
 pub State is store.Tables
@@ -46,7 +55,9 @@ pub fn State.remove_submission(edit self, key: (Text, Text)) {
 // Deletes some of a removed member's rows, and returns whether any are left. The batches are small
 // because the rules read each row that's removed. The library calls it as that member.
 pub fn State.remove_member(edit self, edit tx: Tx, _member_id: Str) -> Bool {
-  State { submissions: _, contents: _ } = self  // A new table won't compile until it's listed here.
+  // A new table won't compile until it's listed here.
+  State { submissions: _, contents: _, baselines: _ } = self
+  _ = @baselines.remove_range(:under(tx.user_id))
   for key in @submissions.all().under(tx.user_id).limit(8).keys() { @remove_submission(key) }
   @submissions.count_under(tx.user_id) > 0
 }
@@ -68,11 +79,13 @@ pub State is saved_state.Stored {
   // This runs after every change, whichever route or job made it. If a rule is broken, nothing is
   // saved.
   fn rules(before: State, after: State, edit tx: Tx) {
-    State { submissions, contents } = after  // A new table won't compile until it's listed here.
+    // A new table won't compile until it's listed here.
+    State { submissions, contents, baselines } = after
     member = copy tx.user_id
 
     only_own_rows = has_only_own_changes(before.submissions, submissions, member)
       and has_only_own_changes(before.contents, contents, member)
+      and has_only_own_changes(before.baselines, baselines, member)
     tx.guard_rule("a member can change only their own rows", only_own_rows)
 
     is_whole = submissions.all_changes(

@@ -19,12 +19,22 @@ fn sample() -> Submission {
     submitted_at: Moment.epoch(),
     source_bytes: 1,
     report_count: 0,
+    baseline: none,
+    new_report_count: 0,
   }
 }
 
 fn add_submission(edit state: State, owner: Str, number: Int) {
   state.submissions.put((owner, "{number}"), Private(owner, sample()))
-  state.contents.put((owner, "{number}"), Private(owner, Contents { source: [] }))
+  state.contents.put((owner, "{number}"), Private(owner, Contents {
+    source: [],
+    reported: [],
+    new: [],
+  }))
+}
+
+fn add_baseline(edit state: State, owner: Str) {
+  state.baselines.put((owner, "pump"), Private(owner, Baseline { submission: "0" }))
 }
 
 test "a member can change only their own rows" {
@@ -35,8 +45,10 @@ test "a member can change only their own rows" {
     "ann",
     state => state.submissions.put(("ann", "0"), Private("bo", sample())),
   )
-  contents = Private("ann", Contents { source: [1] })
+  contents = Private("ann", Contents { source: [1], reported: [], new: [] })
   expect not is_allowed("bo", state => state.contents.put(("ann", "0"), contents))
+  expect is_allowed("ann", state => add_baseline(edit state, "ann"))
+  expect not is_allowed("bo", state => add_baseline(edit state, "ann"))
 }
 
 test "a submission and its contents are saved and removed together" {
@@ -51,9 +63,14 @@ test "a member has at most 10,000 submissions" {
 
 test "a removed member's rows are deleted, and nobody else's are" {
   var state = State {}, tx = saved_state.fake_tx("ann", Moment.epoch())
-  for owner in ["ann", "bo"] { add_submission(edit state, owner, 0) }
+  for owner in ["ann", "bo"] {
+    add_submission(edit state, owner, 0)
+    add_baseline(edit state, owner)
+  }
+
   for number in 1..20 { add_submission(edit state, "ann", number) }
   while state.remove_member(edit tx, "ann") {}
   expect state.submissions.all().keys() == [("bo", "0")]
   expect state.contents.all().keys() == [("bo", "0")]
+  expect state.baselines.all().keys() == [("bo", "pump")]
 }

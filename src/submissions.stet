@@ -5,6 +5,7 @@ import server/private_rows { Private }
 import server/verbs { Verbs }
 import ./access
 import ./analysis
+import ./baselines
 import ./program { Refusal }
 import ./reports
 import ./state { Commit, Contents, database, ProjectName, Submission }
@@ -27,12 +28,24 @@ pub fn add_routes(edit router: http.Router<Text>) {
 }
 
 // Responses have their own type, so that a field added to the stored row isn't sent by accident.
-data Summary { id: Text, project: Text, commit: Text?, submitted_at: Moment, report_count: Int }
+data Summary {
+  id: Text,
+  project: Text,
+  commit: Text?,
+  submitted_at: Moment,
+  baseline: Text?,
+  report_count: Int,
+  new_report_count: Int,
+  passed: Bool,
+}
+
 Summary is Json { writes_null = true }
 
 fn summary_of(id: Str, submission: Submission) -> Summary {
-  Submission { project, commit, submitted_at, report_count, .. } = submission
-  Summary { id, project, commit, submitted_at, report_count }
+  Submission { project, commit, submitted_at, baseline, report_count, new_report_count, .. } =
+    submission
+  passed = new_report_count == 0
+  Summary { id, project, commit, submitted_at, baseline, report_count, new_report_count, passed }
 }
 
 // The server's usual error, with a line.
@@ -61,16 +74,20 @@ fn submit(caller: SignedIn<Text>, request: Request, origin: Origin, body: http.B
   database.write(request, caller, (state, tx) => {
     viewer = access.writer_for(tx)
     id = tx.new_id()
+    comparison = baselines.compare(state, viewer, origin.project, reported)
     submission = Submission {
       project: origin.project,
       commit: origin.commit,
       submitted_at: tx.now,
       source_bytes: body.bytes.size,
       report_count: reported.size,
+      baseline: comparison.baseline,
+      new_report_count: comparison.new.size,
     }
 
+    contents = Contents { source: body.bytes, reported, new: comparison.new }
     state.submissions.insert(viewer.key(id), Private(tx.user_id, submission))
-    state.contents.insert(viewer.key(id), Private(tx.user_id, Contents { source: body.bytes }))
+    state.contents.insert(viewer.key(id), Private(tx.user_id, contents))
     Created(summary_of(id, submission)).respond()
   })
 }

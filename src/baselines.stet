@@ -1,0 +1,66 @@
+// A project's baseline is the submission whose reports have been accepted. Submitting never moves
+// it, so a build that failed fails again when it's rerun.
+import error
+import json { Json }
+import server/http { Request, Response, SignedIn }
+import server/private_rows { Private }
+import server/verbs { Verbs }
+import ./access { Viewer }
+import ./state { Baseline, database, ProjectName, State }
+
+pub fn add_routes(edit router: http.Router<Text>) {
+  router.read("GET /baselines/:project", show)
+  router.write("PUT /baselines/:project", set)
+  router.write("DELETE /baselines/:project", clear)
+}
+
+// `baseline` is the submission that was compared with, and `new` has the functions that it didn't
+// report.
+pub data Comparison { baseline: Text?, new: List<Text> }
+
+pub fn compare(state: State, viewer: Viewer, project: Str, reported: [Text]) -> Comparison {
+  baseline = access.baseline(state, viewer, project)
+    else return Comparison { baseline: none, new: reported }
+  accepted = access.contents(state, viewer, baseline.submission).reported
+  Comparison { baseline: baseline.submission, new: not_accepted(reported, accepted) }
+}
+
+fn not_accepted(reported: [Text], accepted: [Text]) -> List<Text> {
+  claim every name: Text {
+    result.has(name) == (reported.has(name) and not accepted.has(name))
+  }
+
+  known = Set.of(accepted)
+  reported.filter(name => not known.has(name))
+}
+
+data Chosen is Json { submission: Text }
+
+fn show(caller: SignedIn<Text>, request: Request, project: ProjectName) -> Chosen {
+  database.read(request, state => {
+    baseline = error.found(access.baseline(state, access.viewer_for(caller), project))
+    Chosen { submission: baseline.submission }
+  })
+}
+
+fn set(caller: SignedIn<Text>, request: Request, project: ProjectName, chosen: Chosen) -> Response {
+  database.write(request, caller, (state, tx) => {
+    viewer = access.writer_for(tx)
+    if access.submission(state, viewer, chosen.submission).project != project {
+      fail error.conflict("That submission is for another project.", code: "other_project")
+    }
+
+    baseline = Baseline { submission: chosen.submission }
+    state.baselines.put(viewer.key(project), Private(tx.user_id, baseline))
+    http.json_of(200, chosen)
+  })
+}
+
+fn clear(caller: SignedIn<Text>, request: Request, project: ProjectName) -> Response {
+  database.write(request, caller, (state, tx) => {
+    viewer = access.writer_for(tx)
+    _ = error.found(access.baseline(state, viewer, project))
+    state.baselines.remove(viewer.key(project))
+    http.empty(204)
+  })
+}
