@@ -52,7 +52,7 @@ test "a submission's reports have a path from each handler, even after a crash" 
     start([])
     expect ann.get("/submissions/{id}/reports").body
       == [
-        `{"reports":[{"function":"log","line":3,`,
+        `{"reports":[{"function":"log","line":3,"is_new":true,`,
         `"preempted":{"handler":"timer","priority":1,"path":[{"call":"log","line":1}]},`,
         `"preempting":{"handler":"uart","priority":2,"path":[{"call":"log","line":2}]}}],`,
         `"next":null}`,
@@ -151,6 +151,11 @@ test "a build with a new report keeps failing until it's accepted" {
     // One report is fixed and another appears, so their number is the same.
     swapped = submit(script, sharing(["send"]))
     expect not passed(swapped) and swapped.int_at("new_report_count") == 1
+
+    added = submit(script, sharing(["log", "send"])).text_at("id")
+    new = script.get("/submissions/{added}/reports?only_new=true")
+    expect new.int_at("reports.size") == 1 and new.text_at("reports.0.function") == "send"
+    expect script.get("/submissions/{added}/reports").json_at("reports.0.is_new") == "false"
 
     // A verdict isn't changed afterward.
     expect not passed(ann.get("/submissions/{first.text_at("id")}"))

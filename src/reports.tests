@@ -12,11 +12,12 @@ const source = """
   """
 
 test "a report names each call on its two paths, and its line" {
-  reports = page(analysis.analyze(source), 0, 1000).reports
+  reports = page(analysis.analyze(source), Set(), Wanted {}, 1000).reports
   expect reports.map(report => report.function) == ["log", "flush"]
   expect reports[1] == Report {
     function: "flush",
     line: 10,
+    is_new: false,
     preempted: Witness {
       handler: "timer",
       priority: 1,
@@ -24,6 +25,13 @@ test "a report names each call on its two paths, and its line" {
     },
     preempting: Witness { handler: "uart", priority: 2, path: [Step { call: "flush", line: 5 }] },
   }
+}
+
+test "new reports are marked, and can be asked for alone" {
+  (found, new) = (analysis.analyze(source), Set.of([Text("flush")]))
+  expect page(found, new, Wanted {}, 1000).reports.map(report => report.is_new) == [false, true]
+  only_new = page(found, new, Wanted { only_new: true }, 0)
+  expect only_new.reports.map(report => report.function) == ["flush"] and only_new.next is none
 }
 
 test "pages of any size add up to all of the reports" (max_bytes: u16) {
@@ -36,7 +44,7 @@ test "pages of any size add up to all of the reports" (max_bytes: u16) {
 
   var names = List<Text>(), next: Int? = 0
   while next is some(from) {
-    part = page(found, from, max_bytes)
+    part = page(found, Set(), Wanted { from }, max_bytes)
     expect not part.reports.is_empty()
     expect json.encode(part.reports[..part.reports.size - 1]).size <= Int(max_bytes) + 2
     names.append(part.reports.map(report => report.function))
@@ -46,4 +54,5 @@ test "pages of any size add up to all of the reports" (max_bytes: u16) {
   expect names == List.filled_by(20, n => "f{n}")
 }
 
-expect page(analysis.analyze(source), 99, 1000) == Page { reports: [], next: none }
+expect page(analysis.analyze(source), Set(), Wanted { from: 99 }, 1000)
+  == Page { reports: [], next: none }

@@ -99,13 +99,11 @@ fn show(caller: SignedIn<Text>, request: Request, id: Str) -> Summary {
   )
 }
 
-data WantedReports is http.Query { from: Size = 0 }
-
 fn show_reports(
   caller: SignedIn<Text>,
   request: Request,
   id: Str,
-  wanted: WantedReports,
+  wanted: reports.Wanted,
 ) -> Response {
   contents = database.read(request, state => access.contents(state, access.viewer_for(caller), id))
   text = request.compute(() => {
@@ -113,7 +111,7 @@ fn show_reports(
       panic("only a program that was accepted is saved")
     }
 
-    json.encode(reports.page(found, wanted.from, page_bytes))
+    json.encode(reports.page(found, Set.of(contents.new), wanted, page_bytes))
   })
 
   http.json(200, text)
