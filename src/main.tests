@@ -195,6 +195,37 @@ test "a submission that races with a new baseline is judged by the one that it n
   })
 }
 
+test "a submission can be deleted, unless it's a baseline" {
+  with_server(() => {
+    ann = sign_up("ann")
+    first = submit(ann, sharing(["log"]))
+    path = "/submissions/{first.text_at("id")}"
+    expect accept(ann, first).status() == 200
+    expect ann.delete(path).status() == 409
+
+    expect accept(ann, submit(ann, safe_program)).status() == 200
+    expect ann.delete(path).status() == 204
+    expect ann.get(path).status() == 404 and ann.get("{path}/reports").status() == 404
+  })
+}
+
+test "when one request deletes a submission and another accepts it, only one succeeds" {
+  with_server(() => {
+    ann = sign_up("ann")
+    first = submit(ann, sharing(["log"]))
+    statuses = simulate(only: [], () => tasks.map_index(2, i => {
+      if i == 0 {
+        ann.delete("/submissions/{first.text_at("id")}").status()
+      } else {
+        accept(ann, first).status()
+      }
+    }))
+
+    expect statuses == [204, 404] or statuses == [409, 200]
+    expect passed(submit(ann, sharing(["log"]))) == (statuses[1] == 200)
+  })
+}
+
 fn new_key(owner: TestClient) -> Reply {
   owner.post("/keys", "label={owner.name}+ci&password={owner.name}+password", :form)
 }
@@ -262,6 +293,7 @@ fn set_up_customer(name: Str) -> Customer {
   source = sharing(["{name}_log"])
   submission = owner.post("/submissions?project=pump&commit={name}", source, :text)
   expect accept(owner, submission).status() == 200
+  expect submit(owner, source).status() == 201
   (key, spare_key) = (new_key(owner), new_key(owner))
   Customer {
     people: [owner, script_with(key)],

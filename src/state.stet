@@ -33,12 +33,34 @@ pub data Contents {
 
 pub data Baseline { submission: Text }
 
+pub data SubmissionIndexes { source_bytes: store.Index<Text> }
+
+pub SubmissionIndexes is store.Indexes<(Text, Text), Private<Submission>> {
+  fn add_keys(edit self, key: (Text, Text), stored: Private<Submission>) {
+    bytes = stored.read_for_index(@source_bytes).source_bytes
+    @source_bytes.add_amount(key.0, bytes)
+  }
+}
+
+pub data BaselineIndexes { submission: store.Index<(Text, Text)> }
+
+pub BaselineIndexes is store.Indexes<(Text, Text), Private<Baseline>> {
+  fn add_keys(edit self, key: (Text, Text), stored: Private<Baseline>) {
+    id = copy stored.read_for_index(@submission).submission
+    @submission.add((key.0, id))
+  }
+}
+
 // A row's key is its owner and its id, or a baseline's project. Any module can find, count, save
 // and remove a `Private` row, but can only look inside one through access.stet.
 pub type State {
-  pub submissions: store.Table<(Text, Text), Private<Submission>> = store.Table(),
+  pub submissions: store.Table<(
+    Text,
+    Text,
+  ), Private<Submission>, store.InMemory, SubmissionIndexes> = store.Table(),
   pub contents: store.Table<(Text, Text), Private<Contents>, store.OnDisk> = store.Table(),
-  pub baselines: store.Table<(Text, Text), Private<Baseline>> = store.Table(),
+  pub baselines: store.Table<(Text, Text), Private<Baseline>, store.InMemory, BaselineIndexes> =
+    store.Table(),
 }
 
 pub State is store.Tables
@@ -46,6 +68,7 @@ pub State is store.Tables
 pub const database = saved_state.Database<State>.new()
 
 const max_submissions = 10_000
+const max_source_bytes_kept = 1 << 30
 
 pub fn State.remove_submission(edit self, key: (Text, Text)) {
   @submissions.remove(key)
@@ -63,9 +86,12 @@ pub fn State.remove_member(edit self, edit tx: Tx, _member_id: Str) -> Bool {
 }
 
 // Whether a change touched only this member's rows, and left them as the owner of each.
-fn has_only_own_changes<T: Equal + Copy + Owned, In: store.Place<Private<T>>>(
-  before: store.Table<(Text, Text), Private<T>, In>,
-  after: store.Table<(Text, Text), Private<T>, In>,
+fn has_only_own_changes<T: Equal + Copy + Owned, In: store.Place<Private<T>>, By: store.Indexes<(
+  Text,
+  Text,
+), Private<T>>>(
+  before: store.Table<(Text, Text), Private<T>, In, By>,
+  after: store.Table<(Text, Text), Private<T>, In, By>,
   member: Str,
 ) -> Bool {
   after.all_changes(before, ((owner, _), _, row) => {
@@ -97,6 +123,24 @@ pub State is saved_state.Stored {
         (key, _, row) => submissions.has(key) == (row is not none),
       )
     tx.guard_rule("a submission and its contents are saved and removed together", is_whole)
+
+    keeps_baselines = submissions.all_changes(before.submissions, (key, _, row) => {
+      row is not none or baselines.count_by(it => it.submission, key) == 0
+    })
+
+    tx.guard_rule(
+      "a baseline's submission isn't removed",
+      keeps_baselines,
+      message: "This submission is its project's baseline. Move or delete the baseline first.",
+    )
+
+    bytes = submissions.sum_by(it => it.source_bytes, member)
+    tx.guard_rule(
+      "a member keeps at most 1 GiB of source",
+      bytes <= max_source_bytes_kept
+        or bytes <= before.submissions.sum_by(it => it.source_bytes, member),
+      message: "Your submissions take too much space. Delete some old ones.",
+    )
 
     count = submissions.count_under(member)
     tx.guard_rule(

@@ -56,6 +56,23 @@ test "a submission and its contents are saved and removed together" {
   expect not is_allowed("ann", state => state.contents.remove(("ann", "0")))
 }
 
+test "a baseline's submission isn't removed" {
+  expect not is_allowed("ann", state => {
+    add_baseline(edit state, "ann")
+    state.remove_submission(("ann", "0"))
+  })
+}
+
+test "a member keeps at most 1 GiB of source" {
+  source_bytes = each(1 << 30, (1 << 30) - 1)
+  is_kept = is_allowed("ann", state => {
+    add_submission(edit state, "ann", 1)
+    state.submissions.put(("ann", "1"), Private("ann", Submission { ..sample(), source_bytes }))
+  })
+
+  expect is_kept == (source_bytes < 1 << 30)  // Her first submission has one byte.
+}
+
 test "a member has at most 10,000 submissions" {
   expect is_allowed("ann", state => for i in 1..10_000 { add_submission(edit state, "ann", i) })
   expect not is_allowed("ann", state => for i in 1..10_001 { add_submission(edit state, "ann", i) })

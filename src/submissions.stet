@@ -16,6 +16,7 @@ const page_bytes = 8 << 20
 pub fn add_routes(edit router: http.Router<Text>) {
   router.read("GET /submissions", list)
   router.read("GET /submissions/:id", show)
+  router.write("DELETE /submissions/:id", delete)
 
   // Compressing a full page may take longer than the usual limit.
   router.with(http.Options { cpu: 2s }, group => {
@@ -97,6 +98,15 @@ fn show(caller: SignedIn<Text>, request: Request, id: Str) -> Summary {
     request,
     state => summary_of(id, access.submission(state, access.viewer_for(caller), id)),
   )
+}
+
+fn delete(caller: SignedIn<Text>, request: Request, id: Str) -> Response {
+  database.write(request, caller, (state, tx) => {
+    viewer = access.writer_for(tx)
+    _ = access.submission(state, viewer, id)  // This fails unless the viewer has such a submission.
+    state.remove_submission(viewer.key(id))
+    http.empty(204)
+  })
 }
 
 fn show_reports(
