@@ -8,6 +8,42 @@ import web
 
 data Login is Json { name: Text, password: Text }
 data Joined is Json { token: Text }
+data NewKey is Json { label: Text, password: Text }
+data Key is Json { key: Text }
+data Summary is Json { id: Text, report_count: Int, passed: Bool }
+data Step { call: Text }
+data Witness { path: List<Step> }
+data Report { function: Text, preempted: Witness, preempting: Witness }
+data Page is Json { reports: List<Report>, next: Int? }
+
+const password = "a long password"
+const max_source_bytes = 4 << 20
+const chain_length = 140_000
+
+// The largest program allowed, as one chain of calls that both handlers go down.
+fn longest_chain() -> Text {
+  var source = `handler low priority 1 { call f1 } handler high priority 2 { call f1 }`
+  for n in 1..chain_length { source.add("function f{n}\{call f{n + 1}}\n") }
+  source.add("function f{chain_length}\{}")
+  source + " ".repeat(max_source_bytes - source.size)
+}
+
+fn submit(api: web.Client, source: Str) -> Summary {
+  reply = api.post("/submissions?project=pump", :bytes("text/plain", copy source.bytes))
+  json.decode<Summary>(reply.body)
+}
+
+// Checks that a page has the reports of `first` and the functions after it, with their whole paths.
+fn check_page(page: Page, first: Int) {
+  if page.reports.is_empty() { panic("a page is empty") }
+  for offset, report in page.reports {
+    n = first + offset
+    is_whole = [report.preempted.path, report.preempting.path].all(
+      path => path.size == n and path[n - 1].call == "f{n}"
+    )
+    if report.function != "f{n}" or not is_whole { panic("the report of f{n} is wrong") }
+  }
+}
 
 // Starts the server, and waits until it says that it's ready.
 fn start() -> exec.Child {
@@ -21,11 +57,30 @@ fn start() -> exec.Child {
 fn main() {
   url = settings.url("URL") else panic("URL isn't set")
   var api = web.Client { site: web.site(url) }, server = start()
-  login = Login { name: "ann", password: "a long password" }
+  login = Login { name: "ann", password }
   token = api.post_json<Joined>("/join", json.encode(login)).token
   api.auth = web.bearer_from_secret(copy token, url)
-  source = "handler timer priority 1 \{ }"
-  _ = api.post("/submissions?project=pump", :bytes("text/plain", copy source.bytes))
+  key = api.post_json<Key>("/keys", json.encode(NewKey { label: "ci", password })).key
+  api.auth = web.bearer_from_secret(copy key, url)
+
+  summary = submit(api, longest_chain())
+  if summary.passed or summary.report_count != chain_length { panic("a function wasn't reported") }
+
+  // The submission is really on the disk.
+  _ = exec.stop(server, :kill, 0s)
+  server = start()
+  first = api.get_json<Page>("/submissions/{summary.id}/reports")
+  check_page(first, 1)
+  next = first.next else panic("the reports should fill many pages")
+  check_page(
+    api.get_json<Page>("/submissions/{summary.id}/reports?from={next}"),
+    first.reports.size + 1,
+  )
+
+  // Two handlers come before the functions, so this starts at the last one.
+  last = api.get_json<Page>("/submissions/{summary.id}/reports?from={chain_length + 1}")
+  check_page(last, chain_length)
+  if last.next is not none { panic("there's a page after the last") }
 
   // On Windows, :term is a kill.
   stopped = exec.stop(server, :term, 10s)
