@@ -25,3 +25,24 @@
    analyzed.
 6. A build with a new report keeps failing until I fix it or accept it.
 7. Nobody else can see or change my programs, reports or baselines.
+
+## Other rules
+
+- A report names the lowest-priority handler that reaches the function unmasked, and the
+  highest-priority one that reaches it at all. A tie goes to the one that's first in the source.
+  Each path is a shortest one, and reports come in the order of the source.
+- A mask in the higher-priority handler doesn't stop a report, since the lower one may already be
+  inside the function.
+- A recursive call is taken to return, so what follows it is reached.
+- A refusal names one fault, even if the program has several.
+- Masks may nest up to 1,000,000,000 deep, counted from the start of any one body.
+- Bytes that aren't UTF-8 are allowed in comments, and a byte order mark is ignored.
+- A project exists once something is submitted to it. With no baseline, every report is new.
+- A submission's verdict is fixed when it's made, and doesn't change with the baseline.
+- A report that's fixed and then comes back isn't new, unless the baseline moved in between. A key
+  may move the baseline, so a script can do that after each passing build of the main branch.
+- A baseline has to be a submission to the same project, which can't be deleted while it's the baseline.
+- A project's name is 1 to 100 ASCII letters, digits, `-` or `_`, and a commit is 1 to 200 bytes.
+- A program may be 4 MiB. A member may keep 10,000 submissions, 1 GiB of source and 100 keys. Past
+  those, a new one gets 409, and nothing old is dropped.
+- Anyone who can reach the server may sign up. Deleting an account deletes all that it submitted.
