@@ -36,7 +36,8 @@
 - A recursive call is taken to return, so what follows it is reached.
 - A refusal names one fault, even if the program has several.
 - Masks may nest up to 1,000,000,000 deep, counted from the start of any one body.
-- Bytes that aren't UTF-8 are allowed in comments, and a byte order mark is ignored.
+- Bytes that aren't UTF-8 are allowed in comments, and a byte order mark is ignored. A line ends
+  with LF, CR LF or CR.
 - A project exists once something is submitted to it. With no baseline, every report is new.
 - A submission's verdict is fixed when it's made, and doesn't change with the baseline.
 - A report that's fixed and then comes back isn't new, unless the baseline moved in between. A key

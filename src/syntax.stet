@@ -11,7 +11,9 @@ data DraftStatement { line: Int, action: DraftAction }
 type DraftAction = call(Str) | mask | unmask
 
 pub fn parse(source: Str) -> Program {
-  var parser = Parser(source.trim_prefix("\u{feff}")), drafts = List<Draft>()
+  // A lone CR has to end a comment too, or the code after it would silently go unchecked.
+  text = source.trim_prefix("\u{feff}").replace("\r\n", "\n").replace("\r", "\n")
+  var parser = Parser(text), drafts = List<Draft>()
   while parser.scanner.skip_to_token() is not none { drafts.push(parser.routine()) }
 
   // Otherwise a script that uploaded an empty file by mistake would pass.

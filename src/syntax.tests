@@ -8,7 +8,7 @@ test "a program is read with its lines, priorities and callees" {
     "  unmask",
     "}",
     `function log_2{call log_2}`,
-  ].join(each("\n", "\r\n"))
+  ].join(each("\n", "\r\n", "\r"))
 
   timer_body: List<Statement> = [
     Statement { line: 3, action: :mask },
@@ -71,5 +71,7 @@ test "a program needs a handler" {
 test "any text is read, or refused with one of its lines" (picks: List<u8>, tail: Text) {
   pieces = [`handler h priority 1 {`, `function f {`, "call", "f", "mask", "unmask", "}", "\n", "#"]
   source = picks.map(pick => pieces[pick % pieces.size]).join(" ") + tail
-  _ = parse(source) catch e { expect 1 <= e.line <= source.count("\n") + 1 }
+  _ = parse(source) catch e {
+    expect 1 <= e.line <= source.count("\n") + source.count("\r") + 1
+  }
 }
