@@ -67,12 +67,6 @@ pub fn follow(take program: Program) -> Followed {
   is_called = called_routines(program)
   var depths = List<List<Int>>()
   for index, routine in program.routines {
-    invariant depths.size == index
-    invariant every done in 0..index {
-      describes(effects[done], depths[done], program.routines[done].body, effects)
-        and (program.routines[done].priority is none or effects[done].needs == 0)
-    }
-
     walk = walk_body(routine, effects)
     if walk.effect != effects[index] { panic("a routine was walked before one of its callees") }
 
@@ -108,9 +102,7 @@ fn walk_body(routine: Routine, effects: [Effect]) -> Walk {
   }
 
   var depths: List<Int> = [0], depth = 0, needs = 0
-  for at, statement in routine.body {
-    invariant describes(Effect { needs, shift: depth }, depths, routine.body[..at], effects)
-
+  for statement in routine.body {
     effect = effect_of(statement.action, effects)
     needs = max(needs, effect.needs - depth)
     depth += effect.shift

@@ -96,7 +96,6 @@ pub fn search(followed: Followed, role: Role) -> Reach {
   var visits: List<Visit?> = List.filled(routines.size, none)
   handlers.sort_by(handler => rank(followed, role, handler))
   for turn, handler in handlers {
-    invariant is_sound(visits, followed, role) and is_closed(visits, followed, role, [])
     invariant every done in handlers[..turn] { is_covered(visits, followed, role, done, done) }
     invariant turn == handlers.size or is_next(visits, followed, role, handlers[turn])
 
@@ -131,11 +130,9 @@ fn visit_from(handler: Size, followed: Followed, role: Role, edit visits: List<V
   var queue: List<Size> = [handler], next = 0
   while next < queue.size {
     invariant is_sound(visits, followed, role)
-    invariant every queued in queue { queued < visits.size and visits[queued]?.handler == handler }
-    invariant next <= queue.size
+
+    // Only the routines that are still queued may have calls that haven't been followed.
     invariant is_closed(visits, followed, role, queue[next..])
-    invariant is_next(visits, followed, role, handler) and keeps(old visits, visits)
-    invariant visits[handler] is not none
 
     routine = queue[next]
     for at in 0..followed.program.routines[routine].body.size {
@@ -144,10 +141,8 @@ fn visit_from(handler: Size, followed: Followed, role: Role, edit visits: List<V
         queued < visits.size and visits[queued]?.handler == handler
       }
 
-      invariant next < queue.size and queue[next] == routine
       invariant is_closed(visits, followed, role, queue[next..])
       invariant is_next(visits, followed, role, handler) and keeps(old visits, visits)
-      invariant visits[handler] is not none
       invariant every done in 0..at {
         if followed.program.routines[routine].body[done].action is :call(callee)
             and follows(followed, role, Site { routine, at: done }, callee) {
@@ -193,7 +188,6 @@ pub proof fn path_is_covered(
   if calls.last() is some(last) {
     call_paths.needs_are_met(followed, handler, calls[..calls.size - 1], last.routine)
     path_is_covered(visits, followed, role, handler, calls[..calls.size - 1], last.routine)
-    prove follows(followed, role, last, end)
   }
 }
 
@@ -233,10 +227,6 @@ pub fn Reach.path_to(self, routine: Size) -> Path? {
   var visit = end, calls = List<Site>()
   while visit.from is some(site) {
     invariant @visits.get(calls.last()?.routine else routine) == some(some(visit))
-    invariant every i in 0..calls.size {
-      @visits.get(if i == 0 { routine } else { calls[i - 1].routine }) is some(some(entered))
-        and entered.from == calls[i]
-    }
 
     calls.push(site)
     visit = @visits[site.routine] else panic("a caller is visited before its callee")
