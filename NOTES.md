@@ -40,8 +40,8 @@
   with LF, CR LF or CR.
 - A project exists once something is submitted to it. With no baseline, every report is new.
 - A submission's verdict is fixed when it's made, and doesn't change with the baseline.
-- A report that's fixed and then comes back isn't new, unless the baseline moved in between. A key
-  may move the baseline, so a script can do that after each passing build of the main branch.
+- An accepted report that's fixed and then comes back isn't new, unless the baseline moved in between.
+  A key may move the baseline, so a script can do that after each passing build of the main branch.
 - A baseline has to be a submission to the same project, which can't be deleted while it's the baseline.
 - A project's name is 1 to 100 ASCII letters, digits, `-` or `_`, and a commit is 1 to 200 bytes.
 - A program may be 4 MiB. A member may keep 10,000 submissions, 1 GiB of source and 100 keys. Past

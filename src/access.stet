@@ -7,7 +7,7 @@ import error
 import server/http
 import server/private_rows { Private, Reader }
 import server/saved_state { Tx }
-import ./state { Baseline, Contents, State, Submission }
+import ./state { Baseline, Contents, RowKey, State, Submission }
 
 // Who is asking. The field is private, so that handlers can't test a role or read a row themselves.
 pub check Viewer { reader: Reader }
@@ -30,7 +30,7 @@ pub fn writer_for(tx: Tx) -> Viewer {
 pub fn Viewer.member(self) -> Str { @reader.owner }
 
 // The key of one of those rows.
-pub fn Viewer.key(self, id: Str) -> (Text, Text) { (@member(), id) }
+pub fn Viewer.key(self, id: Str) -> RowKey { (@member(), id) }
 
 // Returns none if the viewer may not see this row.
 pub fn open<T: Copy + Owned>(viewer: Viewer, stored: Private<T>) -> T? {

@@ -33,33 +33,34 @@ pub data Contents {
 
 pub data Baseline { submission: Text }
 
+// A row's owner, and then its id or, for a baseline, its project.
+pub type RowKey = (Text, Text)
+
 pub data SubmissionIndexes { source_bytes: store.Index<Text> }
 
-pub SubmissionIndexes is store.Indexes<(Text, Text), Private<Submission>> {
-  fn add_keys(edit self, key: (Text, Text), stored: Private<Submission>) {
+pub SubmissionIndexes is store.Indexes<RowKey, Private<Submission>> {
+  fn add_keys(edit self, key: RowKey, stored: Private<Submission>) {
     bytes = stored.read_for_index(@source_bytes).source_bytes
     @source_bytes.add_amount(key.0, bytes)
   }
 }
 
-pub data BaselineIndexes { submission: store.Index<(Text, Text)> }
+pub data BaselineIndexes { submission: store.Index<RowKey> }
 
-pub BaselineIndexes is store.Indexes<(Text, Text), Private<Baseline>> {
-  fn add_keys(edit self, key: (Text, Text), stored: Private<Baseline>) {
+pub BaselineIndexes is store.Indexes<RowKey, Private<Baseline>> {
+  fn add_keys(edit self, key: RowKey, stored: Private<Baseline>) {
     id = copy stored.read_for_index(@submission).submission
     @submission.add((key.0, id))
   }
 }
 
-// A row's key is its owner and its id, or a baseline's project. Any module can find, count, save
-// and remove a `Private` row, but can only look inside one through access.stet.
+// Any module can find, count, save and remove a `Private` row, but can only look inside one through
+// access.stet.
 pub type State {
-  pub submissions: store.Table<(
-    Text,
-    Text,
-  ), Private<Submission>, store.InMemory, SubmissionIndexes> = store.Table(),
-  pub contents: store.Table<(Text, Text), Private<Contents>, store.OnDisk> = store.Table(),
-  pub baselines: store.Table<(Text, Text), Private<Baseline>, store.InMemory, BaselineIndexes> =
+  pub submissions: store.Table<RowKey, Private<Submission>, store.InMemory, SubmissionIndexes> =
+    store.Table(),
+  pub contents: store.Table<RowKey, Private<Contents>, store.OnDisk> = store.Table(),
+  pub baselines: store.Table<RowKey, Private<Baseline>, store.InMemory, BaselineIndexes> =
     store.Table(),
 }
 
@@ -70,7 +71,7 @@ pub const database = saved_state.Database<State>.new()
 const max_submissions = 10_000
 const max_source_bytes_kept = 1 << 30
 
-pub fn State.remove_submission(edit self, key: (Text, Text)) {
+pub fn State.remove_submission(edit self, key: RowKey) {
   @submissions.remove(key)
   @contents.remove(key)
 }
@@ -86,12 +87,9 @@ pub fn State.remove_member(edit self, edit tx: Tx, _member_id: Str) -> Bool {
 }
 
 // Whether a change touched only this member's rows, and left them as the owner of each.
-fn has_only_own_changes<T: Equal + Copy + Owned, In: store.Place<Private<T>>, By: store.Indexes<(
-  Text,
-  Text,
-), Private<T>>>(
-  before: store.Table<(Text, Text), Private<T>, In, By>,
-  after: store.Table<(Text, Text), Private<T>, In, By>,
+fn has_only_own_changes<T: Equal + Copy + Owned, In: store.Place<Private<T>>, By: store.Indexes<RowKey, Private<T>>>(
+  before: store.Table<RowKey, Private<T>, In, By>,
+  after: store.Table<RowKey, Private<T>, In, By>,
   member: Str,
 ) -> Bool {
   after.all_changes(before, ((owner, _), _, row) => {
@@ -114,14 +112,15 @@ pub State is saved_state.Stored {
       and has_only_own_changes(before.baselines, baselines, member)
     tx.guard_rule("a member can change only their own rows", only_own_rows)
 
-    is_whole = submissions.all_changes(
-      before.submissions,
-      (key, _, row) => contents.has(key) == (row is not none),
-    )
-      and contents.all_changes(
-        before.contents,
-        (key, _, row) => submissions.has(key) == (row is not none),
-      )
+    have_contents = submissions.all_changes(before.submissions, (key, _, row) => {
+      contents.has(key) == (row is not none)
+    })
+
+    have_submissions = contents.all_changes(before.contents, (key, _, row) => {
+      submissions.has(key) == (row is not none)
+    })
+
+    is_whole = have_contents and have_submissions
     tx.guard_rule("a submission and its contents are saved and removed together", is_whole)
 
     keeps_baselines = submissions.all_changes(before.submissions, (key, _, row) => {
