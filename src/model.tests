@@ -1,8 +1,9 @@
-// Compares the analysis with a slow model that just runs each handler, on random programs. The
-// model shares no code with it, and each statement has a line of its own.
+// Compares what a build script reads with a slow model that just runs each handler, on random
+// programs. The model shares no code with the analysis, and each statement has a line of its own.
+import json
 import random
 import ./analysis
-import ./call_paths { Path }
+import ./reports { Report, Step, Witness }
 
 type Op = call(Int) | mask | unmask
 data Sketch { priority: Int?, body: List<Op> }
@@ -37,7 +38,21 @@ fn random_program(edit rng: random.Rng, may_recurse: Bool) -> List<Sketch> {
     })
   }
 
-  sketches
+  shuffled(edit rng, sketches)
+}
+
+// The same program in another order, so that a handler or a callee may be anywhere in the source.
+fn shuffled(edit rng: random.Rng, sketches: [Sketch]) -> List<Sketch> {
+  var places = List.filled_by(sketches.size, index => index), moved = copy sketches
+  rng.shuffle(edit places)
+  for index, sketch in sketches {
+    moved[places[index]] = Sketch {
+      priority: sketch.priority,
+      body: sketch.body.map(op => if op is :call(callee) { Op.call(places[callee]) } else { op }),
+    }
+  }
+
+  moved
 }
 
 fn source_of(sketches: [Sketch]) -> Text {
@@ -62,31 +77,36 @@ fn source_of(sketches: [Sketch]) -> Text {
   lines.join("\n")
 }
 
+// The line that a routine starts on. Its statements are on the lines that follow.
+fn line_of(sketches: [Sketch], routine: Int) -> Int {
+  1 + sketches[..routine].sum(sketch => sketch.body.size + 2)
+}
+
 type Run {
   depth: Int = 0,
   stack: List<Int> = [],
-  calls: List<(Int, Int)> = [],
+  calls: List<Step> = [],
   entries: List<Entry> = [],
   unmatched_line: Int? = none,
   has_recursed: Bool = false,
 }
 
-data Entry { function: Int, calls: List<(Int, Int)>, is_unmasked: Bool }
+data Entry { function: Int, calls: List<Step>, is_unmasked: Bool }
 
 // A recursion stops when it comes back to a function that's already running.
 fn Run.execute(edit self, sketches: [Sketch], routine: Int) {
   @stack.push(routine)
   for at, op in sketches[routine].body {
+    line = line_of(sketches, routine) + 1 + at
     match op {
       :mask => @depth += 1
       :unmask => {
-        line = sketches[..routine].sum(sketch => sketch.body.size + 2) + at + 2
         if @depth == 0 and @unmatched_line is none { @unmatched_line = line }
         @depth -= 1
       }
       :call(callee) if @stack.has(callee) => @has_recursed = true
       :call(callee) => {
-        @calls.push((routine, at))
+        @calls.push(Step { call: "r{callee}", line })
         @entries.push(Entry { function: callee, calls: @calls, is_unmasked: @depth == 0 })
         @execute(sketches, callee)
         _ = @calls.pop()
@@ -103,29 +123,48 @@ fn run(sketches: [Sketch], routine: Int) -> Run {
   result
 }
 
-fn entry_for(path: Path, sketches: [Sketch]) -> Entry {
-  calls: List<(Int, Int)> = path.calls.map(site => (Int(site.routine), Int(site.at)))
-  entries = run(sketches, path.handler).entries
-  entries.first_where(entry => entry.calls == calls) else panic("the handler has no such path")
-}
+// Every way that a handler enters a function, with the handlers in the order of the source.
+data Arrival { function: Int, is_unmasked: Bool, witness: Witness }
 
-fn priority(sketches: [Sketch], handler: Int) -> Int {
-  sketches[handler].priority else panic("none")
-}
-
-fn is_hazard(sketches: [Sketch], function: Int) -> Bool {
-  for low in 0..handler_count {
-    for high in 0..handler_count {
-      if priority(sketches, low) < priority(sketches, high)
-          and run(sketches, low).entries
-            .any(entry => entry.function == function and entry.is_unmasked)
-          and run(sketches, high).entries.any(entry => entry.function == function) {
-        return true
-      }
+fn arrivals_of(sketches: [Sketch]) -> List<Arrival> {
+  var arrivals = List<Arrival>()
+  for index, sketch in sketches {
+    priority = sketch.priority else continue
+    for Entry { function, calls, is_unmasked } in run(sketches, index).entries {
+      witness = Witness { handler: "r{index}", priority, path: calls }
+      arrivals.push(Arrival { function, is_unmasked, witness })
     }
   }
 
-  false
+  arrivals
+}
+
+// The witnesses that a report may give: the shortest ones from the first handler of this priority.
+fn best_of(witnesses: [Witness], priority: Int?) -> List<Witness> {
+  handler = witnesses.first_where(it => it.priority == priority)?.handler
+  own = witnesses.filter(it => it.handler == handler)
+  own.filter(it => own.all(other => it.path.size <= other.path.size))
+}
+
+data Expected { function: Int, preempted: List<Witness>, preempting: List<Witness> }
+
+fn expected_reports(sketches: [Sketch]) -> List<Expected> {
+  arrivals = arrivals_of(sketches)
+  var expected = List<Expected>()
+  for function in 0..routine_count {
+    here = arrivals.filter(it => it.function == function)
+    (lows, highs) =
+      (here.filter(it => it.is_unmasked).map(it => it.witness), here.map(it => it.witness))
+    if lows.any(low => highs.any(high => low.priority < high.priority)) {
+      expected.push(Expected {
+        function,
+        preempted: best_of(lows, lows.map(it => it.priority).min()),
+        preempting: best_of(highs, highs.map(it => it.priority).max()),
+      })
+    }
+  }
+
+  expected
 }
 
 // The first unmatched unmask from a handler, or from a function that nothing calls.
@@ -138,8 +177,26 @@ fn first_unmatched_line(sketches: [Sketch]) -> Int? {
   none
 }
 
+// Reads every page's JSON, as a build script would.
+fn read_pages(
+  found: analysis.Analysis,
+  new: [Text],
+  only_new: Bool,
+  max_bytes: Size,
+) -> List<Report> {
+  var all = List<Report>(), next: Int? = 0
+  while next is some(from) {
+    sent = reports.page(found, Set.of(new), reports.Wanted { from, only_new }, max_bytes)
+    page = json.decode<reports.Page>(json.encode(sent))
+    all.append(page.reports)
+    next = page.next
+  }
+
+  all
+}
+
 // Returns the number of reports, or none if the program was refused.
-fn compare(sketches: [Sketch]) -> Int? {
+fn compare(edit rng: random.Rng, sketches: [Sketch]) -> Int? {
   found = analysis.analyze(source_of(sketches)) catch refusal {
     // Recursion has refusals of its own, which masks.tests covers.
     if List.filled_by(routine_count, index => run(sketches, index)).all(it => not it.has_recursed) {
@@ -150,27 +207,42 @@ fn compare(sketches: [Sketch]) -> Int? {
   }
 
   expect first_unmatched_line(sketches) is none
-  for function in 0..routine_count {
-    expect (found.hazard(function) is not none) == is_hazard(sketches, function)
-    hazard = found.hazard(function) else continue
-    (low, high) = (entry_for(hazard.preempted, sketches), entry_for(hazard.preempting, sketches))
-    expect low.function == function and low.is_unmasked and high.function == function
-    expect priority(sketches, hazard.preempted.handler)
-      < priority(sketches, hazard.preempting.handler)
+  expected = expected_reports(sketches)
+  names = expected.map(it => "r{it.function}")
+  expect found.reported_names() == names
+
+  (new, max_bytes) = (names.filter(_ => rng.below(2) == 0), rng.below(600))
+  sent = read_pages(found, new, only_new: false, max_bytes)
+  expect sent.map(report => report.function) == names
+  for at, report in sent {
+    expect report.line == line_of(sketches, expected[at].function)
+    expect report.is_new == new.has(report.function)
+    expect expected[at].preempted.has(report.preempted)
+    expect expected[at].preempting.has(report.preempting)
   }
 
-  found.reported_names().size
+  expect read_pages(found, new, only_new: true, max_bytes) == sent.filter(report => report.is_new)
+  sent.size
 }
 
-test "the analysis agrees with running each handler" {
+test "the reports agree with running each handler" {
+  set_time_limit(120s)
   may_recurse = each(false, true)
   var rng = random.new(1), outcomes = List<Int?>()
   for _ in 0..10_000 {
-    outcomes.push(compare(random_program(edit rng, may_recurse)))
+    sketches = random_program(edit rng, may_recurse)
+    outcomes.push(compare(edit rng, sketches))
   }
 
   // The programs aren't all of one kind.
   expect outcomes.count(it => it is none) > 300
   expect outcomes.count(it => it == 0) > 300
-  expect outcomes.count(it => it is some(reports) and reports > 0) > 300
+  expect outcomes.count(it => it is some(count) and count > 0) > 300
+}
+
+// `stet test --for` tries other programs with this.
+test "the reports agree with running each handler, for any seed" (seed: Int, may_recurse: Bool) {
+  var rng = random.new(seed)
+  sketches = random_program(edit rng, may_recurse)
+  _ = compare(edit rng, sketches)
 }
