@@ -22,6 +22,19 @@ pub spec fn is_hazard(followed: Followed, function: Int, low: Path, high: Path) 
     and priority(followed, low.handler) < priority(followed, high.handler)
 }
 
+// Of all the paths that make a hazard of the function, these are from the handlers of lowest and
+// highest priority. A tie goes to the one that's first in the source, and then to a shortest path.
+pub spec fn is_best(followed: Followed, function: Int, low: Path, high: Path) -> Bool {
+  every other_low: Path, other_high: Path {
+    if is_hazard(followed, function, other_low, other_high) {
+      (priority(followed, low.handler), low.handler, low.calls.size)
+          <= (priority(followed, other_low.handler), other_low.handler, other_low.calls.size)
+        and (-priority(followed, high.handler), high.handler, high.calls.size)
+          <= (-priority(followed, other_high.handler), other_high.handler, other_high.calls.size)
+    }
+  }
+}
+
 pub fn analyze(source: Str) -> Analysis { Analysis(masks.follow(syntax.parse(source))) }
 
 fn Analysis.new(take followed: Followed) -> Analysis {
@@ -47,6 +60,20 @@ pub proof fn every_hazard_is_reported(analysis: Analysis, function: Size, low: P
   require is_hazard(analysis.followed, function, low, high)
   claim analysis.is_reported(function)
 
+  both_are_covered(analysis, function, low, high)
+}
+
+proof fn both_are_covered(analysis: Analysis, function: Size, low: Path, high: Path) {
+  require is_hazard(analysis.followed, function, low, high)
+  claim call_paths.needs(analysis.followed, function) == 0
+  claim reach.is_covered(
+    analysis.preempted.visits, analysis.followed, :preempted, function, low.handler, low.calls.size,
+  )
+  claim reach.is_covered(
+    analysis.preempting.visits, analysis.followed, :preempting, function, high.handler,
+    high.calls.size,
+  )
+
   followed = analysis.followed
   call_paths.needs_are_met(followed, low.handler, low.calls, function)
   reach.path_is_covered(
@@ -65,6 +92,10 @@ pub fn Analysis.hazard(self, function: Size) -> Hazard? {
     is_hazard(@followed, function, found.preempted, found.preempting)
   }
 
+  claim if result is some(found) {
+    is_best(@followed, function, found.preempted, found.preempting)
+  }
+
   // No handler preempts itself.
   claim if result is some(found) { found.preempted.handler != found.preempting.handler }
 
@@ -75,6 +106,19 @@ pub fn Analysis.hazard(self, function: Size) -> Hazard? {
   proof reach.trail_is_a_path(
     @preempting.visits, @followed, :preempting, preempting.calls, function,
   )
+  prove every low: Path, high: Path {
+    if is_hazard(@followed, function, low, high) {
+      reach.is_covered(
+        @preempted.visits, @followed, :preempted, function, low.handler, low.calls.size,
+      )
+        and reach.is_covered(
+          @preempting.visits, @followed, :preempting, function, high.handler, high.calls.size,
+        )
+    }
+  } by {
+    both_are_covered(self, function, low, high)
+  }
+
   Hazard { preempted, preempting }
 }
 

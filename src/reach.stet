@@ -10,8 +10,9 @@ pub type Role =
   | preempted   // The lowest-priority handler that gets there with no mask to spare.
   | preempting  // The highest-priority handler that gets there at all.
 
-// How a routine was reached. `from` is the call to it, which the handler itself doesn't have.
-pub data Visit { handler: Size, from: Site? }
+// How a routine was reached. `from` is the call to it, which the handler itself doesn't have, and
+// `length` counts the calls on the way.
+pub data Visit { handler: Size, from: Site?, length: Size }
 
 pub type Reach { pub readonly visits: List<Visit?> }
 
@@ -27,48 +28,78 @@ pub spec fn is_sound(visits: [Visit?], followed: Followed, role: Role) -> Bool {
   visits.size == followed.program.routines.size and every routine in 0..visits.size {
     if visits[routine] is some(visit) {
       is_handler(followed, visit.handler) and match visit.from {
-        none => visit.handler == routine
-        some(site) =>
-          follows(followed, role, site, routine) and visits[site.routine]?.handler == visit.handler
+        none => visit.handler == routine and visit.length == 0
+        some(site) => follows(followed, role, site, routine)
+          and visits[site.routine] is some(caller)
+          and caller.handler == visit.handler
+          and caller.length + 1 == visit.length
       }
     }
   }
 }
 
-// Whether a routine was visited by `rival`, or by a handler that plays the role at least as well.
+// Whether a handler plays the role better than its rival. A tie goes to the first in the source.
+pub spec fn beats(followed: Followed, role: Role, handler: Int, rival: Int) -> Bool {
+  if priority(followed, handler) == priority(followed, rival) { return handler < rival }
+  match role {
+    :preempted => priority(followed, handler) < priority(followed, rival)
+    :preempting => priority(followed, handler) > priority(followed, rival)
+  }
+}
+
+// Whether a routine was visited by `rival` in at most `length` calls, or by a handler that beats
+// it.
 pub spec fn is_covered(
   visits: [Visit?],
   followed: Followed,
   role: Role,
   routine: Int,
   rival: Int,
+  length: Int,
 ) -> Bool {
-  visits.get(routine) is some(some(visit)) and match role {
-    :preempted => priority(followed, visit.handler) <= priority(followed, rival)
-    :preempting => priority(followed, visit.handler) >= priority(followed, rival)
-  }
+  visits.get(routine) is some(some(visit))
+    and (beats(followed, role, visit.handler, rival)
+      or (visit.handler == rival and visit.length <= length))
 }
 
 // The search has gone along each call from a visited routine, apart from those that are pending.
 pub spec fn is_closed(visits: [Visit?], followed: Followed, role: Role, pending: [Size]) -> Bool {
   every site: Site, callee: Size {
     if follows(followed, role, site, callee) and visits.get(site.routine) is some(some(visit)) {
-      pending.has(site.routine) or is_covered(visits, followed, role, callee, visit.handler)
+      pending.has(site.routine)
+        or is_covered(visits, followed, role, callee, visit.handler, visit.length + 1)
     }
   }
 }
 
 pub spec fn is_complete(visits: [Visit?], followed: Followed, role: Role) -> Bool {
   is_closed(visits, followed, role, []) and every handler in 0..followed.program.routines.size {
-    if is_handler(followed, handler) { is_covered(visits, followed, role, handler, handler) }
+    if is_handler(followed, handler) { is_covered(visits, followed, role, handler, handler, 0) }
   }
 }
 
-// No handler that has had its turn plays the role worse than this one.
+// Each visit so far is by a handler that beats this one.
 spec fn is_next(visits: [Visit?], followed: Followed, role: Role, handler: Int) -> Bool {
   every routine in 0..visits.size {
-    visits[routine] is none or is_covered(visits, followed, role, routine, handler)
+    if visits[routine] is some(visit) { beats(followed, role, visit.handler, handler) }
   }
+}
+
+// The same, apart from the visits that this handler has made in at most `length` calls.
+spec fn is_within(
+  visits: [Visit?],
+  followed: Followed,
+  role: Role,
+  handler: Int,
+  length: Int,
+) -> Bool {
+  every routine in 0..visits.size {
+    visits[routine] is none or is_covered(visits, followed, role, routine, handler, length)
+  }
+}
+
+spec fn length_at(visits: [Visit?], routine: Int) -> Int {
+  if visits.get(routine) is some(some(visit)) { visit.length } else { 0 }
 }
 
 spec fn keeps(before: [Visit?], after: [Visit?]) -> Bool {
@@ -84,7 +115,10 @@ pub fn search(followed: Followed, role: Role) -> Reach {
   routines = followed.program.routines
   var handlers = List<Size>()
   for index, routine in routines {
-    invariant every handler in handlers { is_handler(followed, handler) }
+    invariant every j in 0..handlers.size {
+      every i in 0..j { handlers[i] < handlers[j] }
+    }
+
     invariant every done in 0..index {
       if is_handler(followed, done) { handlers.has(done) }
     }
@@ -95,8 +129,12 @@ pub fn search(followed: Followed, role: Role) -> Reach {
   // The best handler goes first, so whoever reaches a routine first keeps it.
   var visits: List<Visit?> = List.filled(routines.size, none)
   handlers.sort_by(handler => rank(followed, role, handler))
+  prove every j in 0..handlers.size {
+    every i in 0..j { beats(followed, role, handlers[i], handlers[j]) }
+  }
+
   for turn, handler in handlers {
-    invariant every done in handlers[..turn] { is_covered(visits, followed, role, done, done) }
+    invariant every done in handlers[..turn] { is_covered(visits, followed, role, done, done, 0) }
     invariant turn == handlers.size or is_next(visits, followed, role, handlers[turn])
 
     if visits[handler] is none { visit_from(handler, followed, role, edit visits) }
@@ -123,26 +161,41 @@ fn visit_from(handler: Size, followed: Followed, role: Role, edit visits: List<V
   proved require is_handler(followed, handler) and visits[handler] is none
   proved require is_closed(visits, followed, role, []) and is_next(visits, followed, role, handler)
   claim is_sound(visits, followed, role) and is_closed(visits, followed, role, [])
-  claim is_next(visits, followed, role, handler) and keeps(old visits, visits)
-  claim visits[handler] is not none
+  claim keeps(old visits, visits) and is_covered(visits, followed, role, handler, handler, 0)
+  claim every routine in 0..visits.size {
+    if visits[routine] is some(visit) {
+      visit.handler == handler or beats(followed, role, visit.handler, handler)
+    }
+  }
 
-  visits[handler] = Visit { handler, from: none }
+  visits[handler] = Visit { handler, from: none, length: 0 }
   var queue: List<Size> = [handler], next = 0
   while next < queue.size {
-    invariant is_sound(visits, followed, role)
-
     // Only the routines that are still queued may have calls that haven't been followed.
     invariant is_closed(visits, followed, role, queue[next..])
 
+    invariant every queued in queue { queued < visits.size and visits[queued]?.handler == handler }
+
+    // No visit is more than one call longer than the next in the queue, so none can be shortened.
+    invariant next == queue.size
+      or is_within(visits, followed, role, handler, length_at(visits, queue[next]) + 1)
+
     routine = queue[next]
+    length = (visits[routine] else panic("a routine is visited before it's queued")).length + 1
     for at in 0..followed.program.routines[routine].body.size {
-      invariant is_sound(visits, followed, role)
       invariant every queued in queue {
         queued < visits.size and visits[queued]?.handler == handler
       }
 
       invariant is_closed(visits, followed, role, queue[next..])
-      invariant is_next(visits, followed, role, handler) and keeps(old visits, visits)
+      invariant is_within(visits, followed, role, handler, length) and keeps(old visits, visits)
+      invariant next < queue.size
+        and queue[next] == routine
+        and length_at(visits, routine) + 1 == length
+      invariant every j in 0..queue.size {
+        every i in 0..j { length_at(visits, queue[i]) <= length_at(visits, queue[j]) }
+      }
+
       invariant every done in 0..at {
         if followed.program.routines[routine].body[done].action is :call(callee)
             and follows(followed, role, Site { routine, at: done }, callee) {
@@ -152,7 +205,7 @@ fn visit_from(handler: Size, followed: Followed, role: Role, edit visits: List<V
 
       site = Site { routine, at }
       if step_from(site, followed, role) is some(callee) and visits[callee] is none {
-        visits[callee] = Visit { handler, from: site }
+        visits[callee] = Visit { handler, from: site, length }
         queue.push(callee)
       }
     }
@@ -183,7 +236,7 @@ pub proof fn path_is_covered(
 ) {
   require is_complete(visits, followed, role), leads_to(followed, handler, calls, end)
   require role is :preempting or depth_after(followed, calls) == needs(followed, end)
-  claim is_covered(visits, followed, role, end, handler)
+  claim is_covered(visits, followed, role, end, handler, calls.size)
 
   if calls.last() is some(last) {
     call_paths.needs_are_met(followed, handler, calls[..calls.size - 1], last.routine)
@@ -208,7 +261,9 @@ pub proof fn trail_is_a_path(
   end: Int,
 ) {
   require is_sound(visits, followed, role), is_trail(visits, calls, end)
-  claim visits.get(end) is some(some(visit)) and leads_to(followed, visit.handler, calls, end)
+  claim visits.get(end) is some(some(visit))
+    and leads_to(followed, visit.handler, calls, end)
+    and visit.length == calls.size
   claim if role is :preempted { depth_after(followed, calls) == needs(followed, end) }
 
   if calls.last() is some(last) {
