@@ -174,8 +174,6 @@ fn visit_from(handler: Size, followed: Followed, role: Role, edit visits: List<V
     // Only the routines that are still queued may have calls that haven't been followed.
     invariant is_closed(visits, followed, role, queue[next..])
 
-    invariant every queued in queue { queued < visits.size and visits[queued]?.handler == handler }
-
     // No visit is more than one call longer than the next in the queue, so none can be shortened.
     invariant next == queue.size
       or is_within(visits, followed, role, handler, length_at(visits, queue[next]) + 1)

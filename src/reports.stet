@@ -1,7 +1,7 @@
 // Reports as a build script sees them, with names and lines in place of indexes.
 import json { Json }
 import server/http
-import ./analysis { Analysis }
+import ./analysis { Analysis, Hazard }
 import ./call_paths { Path }
 import ./masks { Followed }
 import ./reach
@@ -25,25 +25,95 @@ pub Page is Json { writes_null = true }
 // `from` is the index of the routine to start at.
 pub data Wanted is http.Query { from: Size = 0, only_new: Bool = false }
 
+// The witness gives the path's handler and priority, and for each call its line and what it enters.
+pub spec fn shows(witness: Witness, followed: Followed, path: Path, end: Int) -> Bool {
+  routines = followed.program.routines
+  routines.get(path.handler)?.name == witness.handler
+    and routines.get(path.handler)?.priority == witness.priority
+    and witness.path.size == path.calls.size
+    and every i, site in path.calls {
+      routines.get(site.routine)?.body.get(site.at)?.line == witness.path[i].line
+        and routines.get(call_paths.routine_after(path.calls, i + 1, end))?.name
+          == witness.path[i].call
+    }
+}
+
+// The report names the function, and shows the best hazard in it, each path on its own side.
+pub spec fn is_report_of(
+  report: Report,
+  followed: Followed,
+  new: Set<Text>,
+  function: Int,
+) -> Bool {
+  followed.program.routines.get(function) is some(routine)
+    and report.function == routine.name
+    and report.line == routine.line
+    and report.is_new == new.has(routine.name)
+    and any hazard: Hazard {
+      analysis.is_hazard(followed, function, hazard.preempted, hazard.preempting)
+        and analysis.is_best(followed, function, hazard.preempted, hazard.preempting)
+        and shows(report.preempted, followed, hazard.preempted, function)
+        and shows(report.preempting, followed, hazard.preempting, function)
+    }
+}
+
+// The functions whose reports a script is owed, from one routine on.
+pub spec fn owed(found: Analysis, new: Set<Text>, only_new: Bool, from: Int) -> [Int] {
+  range_list(from, found.followed.program.routines.size)
+    .filter(index => is_owed(found, new, only_new, index))
+}
+
+pub spec fn is_owed(found: Analysis, new: Set<Text>, only_new: Bool, index: Int) -> Bool {
+  found.followed.program.routines.get(index) is some(routine)
+    and found.is_reported(index)
+    and (not only_new or new.has(routine.name))
+}
+
+proof fn owed_from(found: Analysis, new: Set<Text>, only_new: Bool, index: Int) {
+  require index < found.followed.program.routines.size
+
+  spec rest = owed(found, new, only_new, index + 1)
+  claim owed(found, new, only_new, index)
+    == if is_owed(found, new, only_new, index) { [index] + rest } else { rest }
+
+  size = found.followed.program.routines.size
+  prove range_list(index, size) == [index] + range_list(index + 1, size)
+}
+
+// The page starts on what's owed, and `next` leads to just the rest. Only the last page can be
+// empty, so a script that follows `next` gets each report once, and comes to an end.
+pub spec fn is_page(page: Page, found: Analysis, new: Set<Text>, wanted: Wanted) -> Bool {
+  functions = owed(found, new, wanted.only_new, wanted.from)
+  page.reports.size <= functions.size
+    and (every i, report in page.reports {
+      is_report_of(report, found.followed, new, functions[i])
+    })
+    and match page.next {
+      none => page.reports.size == functions.size
+      some(next) => 0 < page.reports.size < functions.size
+        and owed(found, new, wanted.only_new, next) == functions[page.reports.size..]
+    }
+}
+
 // Reports come in the order of the source, and `new` names those that are new. Together they can
 // grow with the square of a program's size, so a page ends once it has about `max_bytes`.
 pub fn page(found: Analysis, new: Set<Text>, wanted: Wanted, max_bytes: Size) -> Page {
+  claim is_page(result, found, new, wanted)
+
+  spec functions = owed(found, new, wanted.only_new, wanted.from)
   routines = found.followed.program.routines
   var reports = List<Report>(), bytes = 0
   for index in wanted.from..routines.size {
-    is_new = new.has(routines[index].name)
-    if not found.is_reported(index) or (wanted.only_new and not is_new) { continue }
+    invariant owed(found, new, wanted.only_new, index) == functions[reports.size..]
+    invariant every i, report in reports { is_report_of(report, found.followed, new, functions[i]) }
+    invariant reports.size > 0 or bytes == 0
+
+    proof owed_from(found, new, wanted.only_new, index)
+    if not found.is_reported(index) { continue }
+    if wanted.only_new and not new.has(routines[index].name) { continue }
     if bytes > max_bytes { return Page { reports, next: index } }
 
-    hazard = found.hazard(index) else panic("a reported function has a hazard")
-    report = Report {
-      function: routines[index].name,
-      line: routines[index].line,
-      is_new,
-      preempted: witness(found.followed, hazard.preempted),
-      preempting: witness(found.followed, hazard.preempting),
-    }
-
+    report = report_of(found, new, index)
     bytes += report.function.size + report.preempted.rough_bytes() + report.preempting.rough_bytes()
     reports.push(report)
   }
@@ -51,7 +121,27 @@ pub fn page(found: Analysis, new: Set<Text>, wanted: Wanted, max_bytes: Size) ->
   Page { reports, next: none }
 }
 
+fn report_of(found: Analysis, new: Set<Text>, function: Size) -> Report {
+  claim is_report_of(result, found.followed, new, function)
+
+  routine = found.followed.program.routines[function]
+  hazard = found.hazard(function) else panic("a reported function has a hazard")
+  Report {
+    function: routine.name,
+    line: routine.line,
+    is_new: new.has(routine.name),
+    preempted: witness(found.followed, hazard.preempted),
+    preempting: witness(found.followed, hazard.preempting),
+  }
+}
+
 fn witness(followed: Followed, path: Path) -> Witness {
+  claim every end: Size {
+    if call_paths.leads_to(followed, path.handler, path.calls, end) {
+      shows(result, followed, path, end)
+    }
+  }
+
   routines = followed.program.routines
   steps = path.calls.map(site => {
     statement = routines[site.routine].body[site.at]
