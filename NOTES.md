@@ -34,6 +34,9 @@
 - A mask in the higher-priority handler doesn't stop a report, since the lower one may already be
   inside the function.
 - A recursive call is taken to return, so what follows it is reached.
+- A recursive function that unmasks its caller's mask is refused at that unmask's line, as
+  `unbalanced_recursion`. If a path really runs out of masks, within about 32 times round the
+  recursion, the refusal is `unmatched_unmask` instead, at the line where it does.
 - A refusal names one fault, even if the program has several.
 - Masks may nest up to 1,000,000,000 deep, counted from the start of any one body.
 - Bytes that aren't UTF-8 are allowed in comments, and a byte order mark is ignored. A line ends

@@ -3,7 +3,7 @@
 // Masks nest, so the state is a *depth*: the number of masks that haven't been unmasked yet.
 // Interrupts are unmasked at depth 0, where each handler starts. The depth carries across calls and
 // returns. What a routine does to it is the same for every caller, so each is worked out only once.
-import graph { Graph }
+import ./call_graph { CallGraph }
 import ./program { Action, Program, Refusal, Routine, Statement }
 
 // What running a routine or a statement does to the depth.
@@ -63,26 +63,27 @@ pub spec fn describes(effect: Effect, depths: [Int], body: [Statement], effects:
 pub fn follow(take program: Program) -> Followed {
   claim if succeeds { result.program == old program }
 
-  effects = effects_of(program)
-  is_called = called_routines(program)
-  var depths = List<List<Int>>()
-  for index, routine in program.routines {
-    walk = walk_body(routine, effects)
-    if walk.effect != effects[index] { panic("a routine was walked before one of its callees") }
+  calls = CallGraph.of(program)
+  effects = effects_of(program, calls)
+  walks = program.routines.map(routine => walk_body(routine, effects))
+  check_recursion(program, calls, effects, walks)
 
-    // No mask comes before a handler, or before a function that nothing calls.
-    if walk.effect.needs > 0 and (routine.priority is not none or not is_called[index]) {
-      fail Refusal {
-        fault: :unmatched_unmask,
-        line: unmatched_line(program, effects, index),
-        detail: "this unmask has no matching mask before it, on a path from `{routine.name}`",
-      }
+  var depths = List<List<Int>>()
+  for index, walk in take walks {
+    if walk.effect != effects[index] { panic("a routine was walked before one of its callees") }
+    if walk.effect.needs > 0 and is_start(program, calls, index) {
+      fail unmatched(program, effects, index, Entry { start: index, depth: 0 })
     }
 
     depths.push(walk.depths)
   }
 
   Followed { program, effects, depths }
+}
+
+// No mask comes before a handler, or before a function that nothing calls.
+fn is_start(program: Program, calls: CallGraph, index: Size) -> Bool {
+  program.routines[index].priority is not none or not calls.is_called[index]
 }
 
 fn effect_of(action: Action, effects: [Effect]) -> Effect {
@@ -118,50 +119,90 @@ fn walk_body(routine: Routine, effects: [Effect]) -> Walk {
 }
 
 // Works out every routine's effect, callees first. Nothing says how deep a recursion goes, so a
-// recursive function is taken to have no effect, and is refused if its body has one.
-fn effects_of(program: Program) -> List<Effect> {
+// recursive function is taken to have no effect, and is refused later if its body has one.
+fn effects_of(program: Program, calls: CallGraph) -> List<Effect> {
   claim if succeeds { result.size == program.routines.size }
 
-  calls = call_graph(program)
-  components = calls.strongly_connected_components()
   var effects = List.filled(program.routines.size, Effect {})
-  for index in components.order {
-    routine = program.routines[index]
-    effect = walk_body(routine, effects).effect
-    if not calls.is_on_cycle(components, index) {
-      effects[index] = effect
-    } else if effect.needs > 0 {
-      fail Refusal {
-        fault: :unmatched_unmask,
-        line: unmatched_line(program, effects, index),
-        detail: "this unmask has no matching mask in `{routine.name}`, which is recursive",
-      }
-    } else if effect.shift != 0 {
-      detail = "`{routine.name}` is recursive, so it has to unmask all that it masks"
-      fail Refusal { fault: :unbalanced_recursion, line: routine.line, detail }
-    }
+  for index in calls.order {
+    if calls.is_recursive[index] { continue }
+    effects[index] = walk_body(program.routines[index], effects).effect
   }
 
   effects
 }
 
-fn call_graph(program: Program) -> Graph {
-  Graph.of(program.routines, (edges, routine) => {
-    for statement in routine.body {
-      if statement.action is :call(callee) { edges.add(callee) }
+fn check_recursion(program: Program, calls: CallGraph, effects: [Effect], walks: [Walk]) {
+  // These come first, since a mask that a recursion leaves on may be what matches an unmask.
+  for index, routine in program.routines {
+    if calls.is_recursive[index] and walks[index].effect.shift > 0 {
+      detail = "`{routine.name}` is recursive, so it has to unmask all that it masks"
+      fail Refusal { fault: :unbalanced_recursion, line: routine.line, detail }
     }
-  })
+  }
+
+  for index, routine in program.routines {
+    if calls.is_recursive[index] and walks[index].effect.needs > 0 {
+      fail find_unmatched(program, calls, effects, walks) else Refusal {
+        fault: :unbalanced_recursion,
+        line: unmatched_line(program, effects, index, 0),
+        detail: "`{routine.name}` is recursive, so it can't unmask what its caller masked",
+      }
+    }
+  }
 }
 
-fn called_routines(program: Program) -> List<Bool> {
-  var is_called = List.filled(program.routines.size, false)
-  for callee in call_graph(program).targets { is_called[callee] = true }
-  is_called
+// A routine is entered at this depth, on a path from `start`.
+data Entry { start: Size, depth: Int }
+
+// A recursion that loses one mask each time round may take a billion rounds to run out.
+const max_rounds = 32
+
+// Looks for a path that runs out of masks, in a program where a recursive function unmasks what its
+// caller masked. That's refused either way, so it's safe to give up.
+fn find_unmatched(
+  program: Program,
+  calls: CallGraph,
+  effects: [Effect],
+  walks: [Walk],
+) -> Refusal? {
+  var shallowest: List<Entry?> = List.filled(program.routines.size, none)
+  for start in 0..program.routines.size {
+    if is_start(program, calls, start) { shallowest[start] = Entry { start, depth: 0 } }
+  }
+
+  for _ in 0..max_rounds {
+    for index in reverse calls.order {
+      entry = shallowest[index] else continue
+      if entry.depth < walks[index].effect.needs {
+        return unmatched(program, effects, index, entry)
+      }
+
+      for at, statement in program.routines[index].body {
+        :call(callee) = statement.action else continue
+        depth = entry.depth + walks[index].depths[at]
+        if shallowest[callee] is some(known) and known.depth <= depth { continue }
+        shallowest[callee] = Entry { start: entry.start, depth }
+      }
+    }
+  }
+
+  none
 }
 
-// The line of the first unmask that has no mask to match, when `start` is run from depth 0.
-fn unmatched_line(program: Program, effects: [Effect], start: Size) -> Int {
-  var routine = start, at = 0, depth = 0
+// The refusal for a routine that's entered with fewer masks than it needs.
+fn unmatched(program: Program, effects: [Effect], routine: Size, entry: Entry) -> Refusal {
+  start = program.routines[entry.start].name
+  Refusal {
+    fault: :unmatched_unmask,
+    line: unmatched_line(program, effects, routine, entry.depth),
+    detail: "this unmask has no matching mask before it, on a path from `{start}`",
+  }
+}
+
+// The line of the first unmask that has no mask to match, when `first` is run from `first_depth`.
+fn unmatched_line(program: Program, effects: [Effect], first: Size, first_depth: Int) -> Int {
+  var routine = first, at = 0, depth = first_depth
   loop {
     statement = program.routines[routine].body.get(at) else panic("every unmask has a match")
     effect = effect_of(statement.action, effects)

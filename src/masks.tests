@@ -55,9 +55,47 @@ test "a recursive function has to leave the mask as it found it" {
   expect refusal_of([handler, `function f {`, "unmask call f mask }"]) == (:unmatched_unmask, 3)
 }
 
+test "a mask that's left on by another function of the cycle is blamed, and not the unmask" {
+  (f, g) = (`function f { call g unmask }`, `function g { mask call f }`)
+  handler = each(`handler h priority 1 { call f }`, `handler h priority 1 { call g }`)
+  expect refusal_of([handler, f, g]) == (:unbalanced_recursion, 3)
+  expect refusal_of([handler, g, f]) == (:unbalanced_recursion, 2)
+}
+
+test "an unmask in a recursion is only called unmatched if a path has no mask for it" {
+  (masked, bare) = (`handler h priority 1 { mask call f }`, `handler h priority 1 { call f }`)
+  (head, tail) = (`function f {`, "unmask mask call f }")
+  expect refusal_of([masked, head, tail]) == (:unbalanced_recursion, 3)
+  expect refusal_of([bare, head, tail]) == (:unmatched_unmask, 3)
+
+  // The handler's mask matches the first unmask, and nothing matches the second.
+  expect refusal_of([masked, `function f { unmask`, "unmask mask mask call f }"])
+    == (:unmatched_unmask, 3)
+}
+
+test "a recursion that's slow to run out of masks is still refused with the unmask's line" {
+  (masks, fault) = each((31, Fault.unmatched_unmask), (32, Fault.unbalanced_recursion))
+  handler = "handler h priority 1 \{ {"mask ".repeat(masks)} call f }"
+  expect refusal_of([handler, `function f {`, "unmask call f mask }"]) == (fault, 3)
+}
+
 test "a depth that doubles with each call is refused before it overflows" {
   var lines: List<Text> = ["function f0 \{ {each("mask", "unmask")} }"]
   for n in 1..=70 { lines.push("function f{n} \{ call f{n - 1} call f{n - 1} }") }
   lines.push(`handler h priority 1 { call f70 }`)
   expect refusal_of([lines.join("\n")]) == (:nested_too_deeply, 31)
 }
+
+// A program that masks this many times on its second line, by calls that each double the last.
+fn masking(count: Int) -> List<Text> {
+  var calls = "", lines: List<Text> = [`function f0 { mask }`]
+  for n in 0..30 {
+    if n > 0 { lines.push("function f{n} \{ call f{n - 1} call f{n - 1} }") }
+    if ((count >> n) & 1) == 1 { calls.add("call f{n} ") }
+  }
+
+  ["handler h priority 1 \{\n{calls} }"] + lines
+}
+
+expect refusal_of([masking(1_000_000_000).join("\n")]) is none
+expect refusal_of([masking(1_000_000_001).join("\n")]) == (:nested_too_deeply, 2)

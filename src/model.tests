@@ -3,6 +3,7 @@
 import json
 import random
 import ./analysis
+import ./program { Fault }
 import ./reports { Report, Step, Witness }
 
 type Op = call(Int) | mask | unmask
@@ -10,6 +11,7 @@ data Sketch { priority: Int?, body: List<Op> }
 
 const handler_count = 3
 const routine_count = 8
+const every_index: List<Int> = List.filled_by(routine_count, index => index)
 
 fn random_program(edit rng: random.Rng, may_recurse: Bool) -> List<Sketch> {
   var sketches = List<Sketch>()
@@ -43,7 +45,7 @@ fn random_program(edit rng: random.Rng, may_recurse: Bool) -> List<Sketch> {
 
 // The same program in another order, so that a handler or a callee may be anywhere in the source.
 fn shuffled(edit rng: random.Rng, sketches: [Sketch]) -> List<Sketch> {
-  var places = List.filled_by(sketches.size, index => index), moved = copy sketches
+  var places = copy every_index, moved = copy sketches
   rng.shuffle(edit places)
   for index, sketch in sketches {
     moved[places[index]] = Sketch {
@@ -88,7 +90,6 @@ type Run {
   calls: List<Step> = [],
   entries: List<Entry> = [],
   unmatched_line: Int? = none,
-  has_recursed: Bool = false,
 }
 
 data Entry { function: Int, calls: List<Step>, is_unmasked: Bool }
@@ -104,7 +105,7 @@ fn Run.execute(edit self, sketches: [Sketch], routine: Int) {
         if @depth == 0 and @unmatched_line is none { @unmatched_line = line }
         @depth -= 1
       }
-      :call(callee) if @stack.has(callee) => @has_recursed = true
+      :call(callee) if @stack.has(callee) => {}
       :call(callee) => {
         @calls.push(Step { call: "r{callee}", line })
         @entries.push(Entry { function: callee, calls: @calls, is_unmasked: @depth == 0 })
@@ -167,14 +168,83 @@ fn expected_reports(sketches: [Sketch]) -> List<Expected> {
   expected
 }
 
-// The first unmatched unmask from a handler, or from a function that nothing calls.
+// The handlers, and the functions that nothing calls.
+fn starts_of(sketches: [Sketch]) -> List<Int> {
+  every_index.filter(index => not sketches.any(sketch => sketch.body.has(:call(index))))
+}
+
 fn first_unmatched_line(sketches: [Sketch]) -> Int? {
-  for index in 0..routine_count {
-    if sketches.any(sketch => sketch.body.has(:call(index))) { continue }
-    if run(sketches, index).unmatched_line is some(line) { return line }
+  starts_of(sketches).filter_map(index => run(sketches, index).unmatched_line).first()
+}
+
+fn recursive_functions(sketches: [Sketch]) -> List<Int> {
+  every_index.filter(index => {
+    var reached: List<Int> = [index], next = 0
+    while reached.get(next) is some(routine) {
+      if sketches[routine].body.has(:call(index)) { return true }
+      for op in sketches[routine].body {
+        if op is :call(callee) { reached.push_unique(callee) }
+      }
+
+      next += 1
+    }
+
+    false
+  })
+}
+
+// Unlike a Run, this goes round a recursion again whenever that enters a function at a new depth.
+// A call of a recursive function returns with the depth as it was.
+type Exploration {
+  recursive: List<Int>,
+  seen: Set<(Int, Int)> = Set(),
+  unmatched_lines: List<Int> = [],
+}
+
+// Only a recursion that keeps masking gets further than this from depth 0.
+const deepest = 40
+
+// Returns the depth at the routine's end.
+fn Exploration.execute(edit self, sketches: [Sketch], routine: Int, start_depth: Int) -> Int {
+  var depth = start_depth
+  for at, op in sketches[routine].body {
+    match op {
+      :mask => depth += 1
+      :unmask => {
+        if depth == 0 { @unmatched_lines.push(line_of(sketches, routine) + 1 + at) }
+        depth -= 1
+      }
+      :call(callee) if not @recursive.has(callee) => depth = @execute(sketches, callee, depth)
+      :call(callee) => if 0 <= depth <= deepest and not @seen.has((callee, depth)) {
+        @seen.add((callee, depth))
+        _ = @execute(sketches, callee, depth)
+      }
+    }
   }
 
-  none
+  depth
+}
+
+// Every refusal that the program has earned, as a code and a line. It's valid if there's none.
+fn faults_of(sketches: [Sketch]) -> List<(Fault, Int)> {
+  recursive = recursive_functions(sketches)
+  var leaks = List<Int>(), lifts = List<Int>()
+  for function in recursive {
+    var own = Exploration { recursive }
+    if own.execute(sketches, function, 0) > 0 { leaks.push(line_of(sketches, function)) }
+    lifts.append(own.unmatched_lines)
+  }
+
+  // A mask that a recursion leaves on might match any unmask, so no unmask can be blamed.
+  if not leaks.is_empty() { return leaks.map(line => (Fault.unbalanced_recursion, line)) }
+
+  var whole = Exploration { recursive }
+  for start in starts_of(sketches) { _ = whole.execute(sketches, start, 0) }
+  if whole.unmatched_lines.is_empty() {
+    lifts.map(line => (Fault.unbalanced_recursion, line))
+  } else {
+    whole.unmatched_lines.map(line => (Fault.unmatched_unmask, line))
+  }
 }
 
 // Reads every page's JSON, as a build script would.
@@ -197,16 +267,17 @@ fn read_pages(
 
 // Returns the number of reports, or none if the program was refused.
 fn compare(edit rng: random.Rng, sketches: [Sketch]) -> Int? {
+  faults = faults_of(sketches)
   found = analysis.analyze(source_of(sketches)) catch refusal {
-    // Recursion has refusals of its own, which masks.tests covers.
-    if List.filled_by(routine_count, index => run(sketches, index)).all(it => not it.has_recursed) {
+    expect faults.has((refusal.fault, refusal.line))
+    if recursive_functions(sketches).is_empty() {
       expect refusal.fault == :unmatched_unmask and refusal.line == first_unmatched_line(sketches)
     }
 
     return none
   }
 
-  expect first_unmatched_line(sketches) is none
+  expect faults.is_empty() and first_unmatched_line(sketches) is none
   expected = expected_reports(sketches)
   names = expected.map(it => "r{it.function}")
   expect found.reported_names() == names
