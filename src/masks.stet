@@ -4,7 +4,9 @@
 // Interrupts are unmasked at depth 0, where each handler starts. The depth carries across calls and
 // returns. What a routine does to it is the same for every caller, so each is worked out only once.
 import ./call_graph { CallGraph }
-import ./program { Action, Program, Refusal, Routine, Statement }
+import ./call_paths { Site }
+import ./faults { are_shifts, change, depth_at, enters, is_earned, runs_out }
+import ./program { Action, Program, Refusal, Statement }
 
 // What running a routine or a statement does to the depth.
 pub data Effect {
@@ -60,18 +62,35 @@ pub spec fn describes(effect: Effect, depths: [Int], body: [Statement], effects:
     }
 }
 
+pub spec fn shifts_of(effects: [Effect]) -> [Int] { effects.map(effect => effect.shift) }
+
 pub fn follow(take program: Program) -> Followed {
   claim if succeeds { result.program == old program }
 
+  // A program is only refused for a fault that it has, so a valid one isn't.
+  // - Which functions are recursive comes from the graph library, and is only tested.
+  claim every shifts: List<Int> {
+    if fails refusal and are_shifts(shifts, old program, CallGraph.of(old program).is_recursive) {
+      is_earned(refusal, old program, CallGraph.of(old program).is_recursive, shifts)
+    }
+  }
+
+  // An accepted program's effects are those same shifts.
+  claim if succeeds {
+    are_shifts(shifts_of(result.effects), old program, CallGraph.of(old program).is_recursive)
+  }
+
   calls = CallGraph.of(program)
   effects = effects_of(program, calls)
-  walks = program.routines.map(routine => walk_body(routine, effects))
-  check_recursion(program, calls, effects, walks)
+  var walks = List<Walk>()
+  for index in 0..program.routines.size { walks.push(walk_body(program, index, effects)) }
 
+  check_recursion(program, calls, effects, walks)
   var depths = List<List<Int>>()
   for index, walk in take walks {
     if walk.effect != effects[index] { panic("a routine was walked before one of its callees") }
-    if walk.effect.needs > 0 and is_start(program, calls, index) {
+    if walk.effect.needs > 0 and calls.is_start[index] {
+      proof faults.enters_itself(program, shifts_of(effects), index)
       fail unmatched(program, effects, index, Entry { start: index, depth: 0 })
     }
 
@@ -79,11 +98,6 @@ pub fn follow(take program: Program) -> Followed {
   }
 
   Followed { program, effects, depths }
-}
-
-// No mask comes before a handler, or before a function that nothing calls.
-fn is_start(program: Program, calls: CallGraph, index: Size) -> Bool {
-  program.routines[index].priority is not none or not calls.is_called[index]
 }
 
 fn effect_of(action: Action, effects: [Effect]) -> Effect {
@@ -96,14 +110,49 @@ fn effect_of(action: Action, effects: [Effect]) -> Effect {
 
 data Walk { effect: Effect, depths: List<Int> }
 
+// The effects and the shifts say the same of each call in this body.
+spec fn agree(body: [Statement], effects: [Effect], shifts: [Int]) -> Bool {
+  every statement in body {
+    shift_of(statement.action, effects) == change(statement.action, shifts)
+  }
+}
+
+spec fn adds_up(walk: Walk, program: Program, shifts: [Int], index: Int) -> Bool {
+  walk.effect.shift == faults.depth_at_end(program, shifts, index)
+    and every at, depth in walk.depths { depth == depth_at(program, shifts, index, at) }
+}
+
+spec fn are_walks(walks: [Walk], program: Program, effects: [Effect]) -> Bool {
+  every index, walk in walks {
+    describes(walk.effect, walk.depths, faults.body_of(program, index), effects)
+      and adds_up(walk, program, shifts_of(effects), index)
+  }
+}
+
 // Works out what a routine does, given what its callees do.
-fn walk_body(routine: Routine, effects: [Effect]) -> Walk {
-  claim if succeeds {
-    describes(result.effect, result.depths, routine.body, effects)
+fn walk_body(program: Program, index: Size, effects: [Effect]) -> Walk {
+  spec body = faults.body_of(program, index)
+  claim if succeeds { describes(result.effect, result.depths, body, effects) }
+  claim if succeeds { adds_up(result, program, shifts_of(effects), index) }
+  claim every shifts: List<Int> {
+    if agree(body, effects, shifts) {
+      (if succeeds { adds_up(result, program, shifts, index) })
+        and (if fails refusal {
+          refusal.fault is :nested_too_deeply
+            and faults.is_too_deep(program, shifts, index, refusal.line)
+        })
+    }
   }
 
   var depths: List<Int> = [0], depth = 0, needs = 0
-  for statement in routine.body {
+  for done, statement in program.routines[index].body {
+    invariant depths.size == done + 1 and depths[done] == depth
+    invariant every shifts: List<Int> {
+      if agree(body, effects, shifts) {
+        every at, earlier in depths { earlier == depth_at(program, shifts, index, at) }
+      }
+    }
+
     effect = effect_of(statement.action, effects)
     needs = max(needs, effect.needs - depth)
     depth += effect.shift
@@ -121,18 +170,52 @@ fn walk_body(routine: Routine, effects: [Effect]) -> Walk {
 // Works out every routine's effect, callees first. Nothing says how deep a recursion goes, so a
 // recursive function is taken to have no effect, and is refused later if its body has one.
 fn effects_of(program: Program, calls: CallGraph) -> List<Effect> {
+  proved require calls.is_recursive.size == program.routines.size
   claim if succeeds { result.size == program.routines.size }
-
-  var effects = List.filled(program.routines.size, Effect {})
-  for index in calls.order {
-    if calls.is_recursive[index] { continue }
-    effects[index] = walk_body(program.routines[index], effects).effect
+  claim if succeeds {
+    every index, effect in result { not calls.is_recursive[index] or effect.shift == 0 }
   }
 
+  claim every shifts: List<Int> {
+    if are_shifts(shifts, program, calls.is_recursive) {
+      (if succeeds { shifts_of(result) == shifts })
+        and (if fails refusal { is_earned(refusal, program, calls.is_recursive, shifts) })
+    }
+  }
+
+  var effects = List.filled(program.routines.size, Effect {}), is_known = copy calls.is_recursive
+  for index in calls.order {
+    invariant every shifts: List<Int> {
+      if are_shifts(shifts, program, calls.is_recursive) {
+        every other, effect in effects { not is_known[other] or effect.shift == shifts[other] }
+      }
+    }
+
+    if is_known[index] { continue }
+    if program.routines[index].body.any(it => it.action is :call(callee) and not is_known[callee]) {
+      panic("a routine came before one of its callees")
+    }
+
+    effects[index] = walk_body(program, index, effects).effect
+    is_known[index] = true
+  }
+
+  if is_known.has(false) { panic("a routine was left out of the order") }
   effects
 }
 
 fn check_recursion(program: Program, calls: CallGraph, effects: [Effect], walks: [Walk]) {
+  proved require calls.fits(program)
+    and walks.size == program.routines.size
+    and are_walks(walks, program, effects)
+  claim if succeeds {
+    faults.no_recursion_leaves_a_mask(program, calls.is_recursive, shifts_of(effects))
+  }
+
+  claim if fails refusal {
+    is_earned(refusal, program, calls.is_recursive, shifts_of(effects))
+  }
+
   // These come first, since a mask that a recursion leaves on may be what matches an unmask.
   for index, routine in program.routines {
     if calls.is_recursive[index] and walks[index].effect.shift > 0 {
@@ -143,9 +226,10 @@ fn check_recursion(program: Program, calls: CallGraph, effects: [Effect], walks:
 
   for index, routine in program.routines {
     if calls.is_recursive[index] and walks[index].effect.needs > 0 {
+      proof faults.enters_itself(program, shifts_of(effects), index)
       fail find_unmatched(program, calls, effects, walks) else Refusal {
         fault: :unbalanced_recursion,
-        line: unmatched_line(program, effects, index, 0),
+        line: unmatched_line(program, effects, index, Entry { start: index, depth: 0 }),
         detail: "`{routine.name}` is recursive, so it can't unmask what its caller masked",
       }
     }
@@ -154,6 +238,16 @@ fn check_recursion(program: Program, calls: CallGraph, effects: [Effect], walks:
 
 // A routine is entered at this depth, on a path from `start`.
 data Entry { start: Size, depth: Int }
+
+spec fn are_entries(entries: [Entry?], program: Program, shifts: [Int]) -> Bool {
+  every routine, slot in entries {
+    if slot is some(entry) {
+      entry.start < program.routines.size
+        and faults.is_start(program, entry.start)
+        and enters(program, shifts, entry.start, routine, entry.depth)
+    }
+  }
+}
 
 // A recursion that loses one mask each time round may take a billion rounds to run out.
 const max_rounds = 32
@@ -166,12 +260,25 @@ fn find_unmatched(
   effects: [Effect],
   walks: [Walk],
 ) -> Refusal? {
+  proved require calls.fits(program)
+    and walks.size == program.routines.size
+    and are_walks(walks, program, effects)
+  claim if result is some(refusal) {
+    refusal.fault is :unmatched_unmask and any start in 0..program.routines.size {
+      faults.is_start(program, start) and runs_out(program, shifts_of(effects), start, refusal.line)
+    }
+  }
+
+  spec shifts = shifts_of(effects)
   var shallowest: List<Entry?> = List.filled(program.routines.size, none)
-  for start in 0..program.routines.size {
-    if is_start(program, calls, start) { shallowest[start] = Entry { start, depth: 0 } }
+  for start, is_start in calls.is_start {
+    proof faults.enters_itself(program, shifts, start)
+    if is_start { shallowest[start] = Entry { start, depth: 0 } }
   }
 
   for _ in 0..max_rounds {
+    invariant are_entries(shallowest, program, shifts)
+
     for index in reverse calls.order {
       entry = shallowest[index] else continue
       if entry.depth < walks[index].effect.needs {
@@ -180,6 +287,14 @@ fn find_unmatched(
 
       for at, statement in program.routines[index].body {
         :call(callee) = statement.action else continue
+        proof faults.enters_callee(
+          program,
+          shifts,
+          entry.start,
+          Site { routine: index, at },
+          callee,
+          entry.depth,
+        )
         depth = entry.depth + walks[index].depths[at]
         if shallowest[callee] is some(known) and known.depth <= depth { continue }
         shallowest[callee] = Entry { start: entry.start, depth }
@@ -192,28 +307,46 @@ fn find_unmatched(
 
 // The refusal for a routine that's entered with fewer masks than it needs.
 fn unmatched(program: Program, effects: [Effect], routine: Size, entry: Entry) -> Refusal {
+  proved require enters(program, shifts_of(effects), entry.start, routine, entry.depth)
+  claim result.fault is :unmatched_unmask
+  claim runs_out(program, shifts_of(effects), entry.start, result.line)
+
   start = program.routines[entry.start].name
   Refusal {
     fault: :unmatched_unmask,
-    line: unmatched_line(program, effects, routine, entry.depth),
+    line: unmatched_line(program, effects, routine, entry),
     detail: "this unmask has no matching mask before it, on a path from `{start}`",
   }
 }
 
-// The line of the first unmask that has no mask to match, when `first` is run from `first_depth`.
-fn unmatched_line(program: Program, effects: [Effect], first: Size, first_depth: Int) -> Int {
-  var routine = first, at = 0, depth = first_depth
+// The line of the first unmask that has no mask to match, once `first` has been entered.
+fn unmatched_line(program: Program, effects: [Effect], first: Size, entry: Entry) -> Int {
+  proved require enters(program, shifts_of(effects), entry.start, first, entry.depth)
+  claim runs_out(program, shifts_of(effects), entry.start, result)
+
+  spec shifts = shifts_of(effects)
+  var routine = first, at: Size = 0, depth = entry.depth
   loop {
     statement = program.routines[routine].body.get(at) else panic("every unmask has a match")
-    effect = effect_of(statement.action, effects)
-    if depth >= effect.needs {
-      depth += effect.shift
-      at += 1
-    } else if statement.action is :call(callee) {
-      routine = callee
-      at = 0
-    } else {
-      return statement.line
+    spec entered = depth - depth_at(program, shifts, routine, at)
+    match statement.action {
+      :unmask if depth <= 0 => return statement.line
+      :call(callee) if depth < effects[callee].needs => {
+        proof faults.enters_callee(
+          program,
+          shifts,
+          entry.start,
+          Site { routine, at },
+          callee,
+          entered,
+        )
+        routine = callee
+        at = 0
+      }
+      else => {
+        depth += effect_of(statement.action, effects).shift
+        at += 1
+      }
     }
   }
 }
