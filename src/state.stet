@@ -2,6 +2,7 @@
 import server/private_rows { Private }
 import server/saved_state { Tx }
 import server/store
+import ./access
 
 // A project's name is used in paths, where "." and ".." would mean something else.
 pub type ProjectName = Text where is_project_name(it), "must be 1 to 100 letters, digits, - or _"
@@ -110,7 +111,8 @@ pub State is saved_state.Stored {
     only_own_rows = has_only_own_changes(before.submissions, submissions, member)
       and has_only_own_changes(before.contents, contents, member)
       and has_only_own_changes(before.baselines, baselines, member)
-    tx.guard_rule("a member can change only their own rows", only_own_rows)
+    kept_only_own_rows = tx.keeps_rule("a member can change only their own rows", only_own_rows)
+    proved require kept_only_own_rows
 
     have_contents = submissions.all_changes(before.submissions, (key, _, row) => {
       contents.has(key) == (row is not none)
@@ -121,7 +123,35 @@ pub State is saved_state.Stored {
     })
 
     is_whole = have_contents and have_submissions
-    tx.guard_rule("a submission and its contents are saved and removed together", is_whole)
+    kept_whole =
+      tx.keeps_rule("a submission and its contents are saved and removed together", is_whole)
+    proved require kept_whole
+
+    is_unedited = submissions.all_changes(
+      before.submissions,
+      (_, was, now) => was is none or now is none,
+    ) and contents.all_changes(before.contents, (_, was, now) => was is none or now is none)
+    kept_unedited = tx.keeps_rule("a submission is never edited", is_unedited)
+    proved require kept_unedited
+
+    viewer = access.writer_for(tx)
+    is_same_project = baselines.all_changes(before.baselines, ((owner, project), _, row) => {
+      stored = row else return true
+      baseline = access.open(viewer, stored) else return false
+      submissions.get((owner, baseline.submission)) is some(chosen)
+        and access.open(viewer, chosen)?.project == project
+    })
+
+    kept_same_project =
+      tx.keeps_rule("a baseline is a submission to the same project", is_same_project)
+    proved require kept_same_project
+
+    // Otherwise a build that failed could pass when it's run again.
+    is_submitting = not submissions.all_changes(before.submissions, (_, _, row) => row is none)
+    moves_no_baseline = baselines.all_changes(before.baselines, (_, _, _) => false)
+    kept_baselines_still =
+      tx.keeps_rule("submitting moves no baseline", not is_submitting or moves_no_baseline)
+    proved require kept_baselines_still
 
     keeps_baselines = submissions.all_changes(before.submissions, (key, _, row) => {
       row is not none or baselines.count_by(it => it.submission, key) == 0

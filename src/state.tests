@@ -1,15 +1,23 @@
 // These tests break each rule in `State.rules` on purpose. The routes never do, so nothing else
 // would notice if a rule were weakened or removed.
 
-// Returns whether the rules let `user_id` make this edit, starting from a State in which Ann has
-// one submission.
-fn is_allowed(user_id: Str, make_edit: fn(edit State)) -> Bool {
+// Returns the first rule that `user_id` breaks by this edit, starting from a State in which Ann has
+// one submission. A bad edit often breaks several, so the tests say which they expect.
+fn broken_rule(user_id: Str, make_edit: fn(edit State)) -> Text? {
   var before = State {}
   add_submission(edit before, "ann", 0)
+  broken_rule_from(before, user_id, make_edit)
+}
+
+fn broken_rule_from(before: State, user_id: Str, make_edit: fn(edit State)) -> Text? {
   var after = copy before, tx = saved_state.fake_tx(user_id, Moment.epoch())
   make_edit(edit after)
   saved_state.run_rules(before, after, edit tx)
-  tx.broken_rule is none
+  tx.broken_rule.map(rule => "{rule.text()}")
+}
+
+fn is_allowed(user_id: Str, make_edit: fn(edit State)) -> Bool {
+  broken_rule(user_id, make_edit) is none
 }
 
 fn sample() -> Submission {
@@ -38,22 +46,46 @@ fn add_baseline(edit state: State, owner: Str) {
 }
 
 test "a member can change only their own rows" {
+  rule = "a member can change only their own rows"
   expect is_allowed("ann", state => state.remove_submission(("ann", "0")))
-  expect not is_allowed("bo", state => state.remove_submission(("ann", "0")))
-  expect not is_allowed("bo", state => add_submission(edit state, "ann", 1))
-  expect not is_allowed(
-    "ann",
-    state => state.submissions.put(("ann", "0"), Private("bo", sample())),
-  )
+  expect broken_rule("bo", state => state.remove_submission(("ann", "0"))) == rule
+  expect broken_rule("bo", state => add_submission(edit state, "ann", 1)) == rule
+  expect broken_rule("ann", state => state.submissions.put(("ann", "0"), Private("bo", sample())))
+    == rule
   contents = Private("ann", Contents { source: [1], reported: [], new: [] })
-  expect not is_allowed("bo", state => state.contents.put(("ann", "0"), contents))
+  expect broken_rule("bo", state => state.contents.put(("ann", "0"), contents)) == rule
   expect is_allowed("ann", state => add_baseline(edit state, "ann"))
-  expect not is_allowed("bo", state => add_baseline(edit state, "ann"))
+  expect broken_rule("bo", state => add_baseline(edit state, "ann")) == rule
 }
 
 test "a submission and its contents are saved and removed together" {
-  expect not is_allowed("ann", state => state.submissions.remove(("ann", "0")))
-  expect not is_allowed("ann", state => state.contents.remove(("ann", "0")))
+  rule = "a submission and its contents are saved and removed together"
+  expect broken_rule("ann", state => state.submissions.remove(("ann", "0"))) == rule
+  expect broken_rule("ann", state => state.contents.remove(("ann", "0"))) == rule
+}
+
+test "a submission is never edited" {
+  rule = "a submission is never edited"
+  submission = Private("ann", Submission { ..sample(), new_report_count: 1 })
+  expect broken_rule("ann", state => state.submissions.put(("ann", "0"), submission)) == rule
+  contents = Private("ann", Contents { source: [], reported: ["log"], new: [] })
+  expect broken_rule("ann", state => state.contents.put(("ann", "0"), contents)) == rule
+}
+
+test "a baseline is a submission to the same project" {
+  (project, submission) = each(("fan", "0"), ("pump", "1"))
+  baseline = Private("ann", Baseline { submission })
+  expect broken_rule("ann", state => state.baselines.put(("ann", project), baseline))
+    == "a baseline is a submission to the same project"
+}
+
+test "submitting moves no baseline" {
+  broken = broken_rule("ann", state => {
+    add_submission(edit state, "ann", 1)
+    add_baseline(edit state, "ann")
+  })
+
+  expect broken == "submitting moves no baseline"
 }
 
 test "a baseline's submission isn't removed" {
@@ -61,6 +93,12 @@ test "a baseline's submission isn't removed" {
     add_baseline(edit state, "ann")
     state.remove_submission(("ann", "0"))
   })
+
+  var before = State {}
+  add_submission(edit before, "ann", 0)
+  add_baseline(edit before, "ann")
+  expect broken_rule_from(before, "ann", state => state.remove_submission(("ann", "0")))
+    == "This submission is its project's baseline. Move or delete the baseline first."
 }
 
 test "a member keeps at most 1 GiB of source" {
