@@ -30,6 +30,8 @@ fn not_accepted(reported: [Text], accepted: [Text]) -> List<Text> {
     result.has(name) == (reported.has(name) and not accepted.has(name))
   }
 
+  claim result == reported.filter(name => not accepted.has(name))
+
   known = Set.of(accepted)
   reported.filter(name => not known.has(name))
 }

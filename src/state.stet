@@ -3,6 +3,7 @@ import server/private_rows { Private }
 import server/saved_state { Tx }
 import server/store
 import ./access
+import ./verdicts
 
 // A project's name is used in paths, where "." and ".." would mean something else.
 pub type ProjectName = Text where is_project_name(it), "must be 1 to 100 letters, digits, - or _"
@@ -23,6 +24,8 @@ pub data Submission {
   baseline: Text?,  // The id of the submission that it was compared with.
   new_report_count: Size,
 }
+
+pub fn Submission.has_passed(self) -> Bool { @new_report_count == 0 }
 
 // The large part of a submission, which is kept on disk. Its witness paths can be far larger than
 // its source, so they aren't stored, and are worked out again when they're asked for.
@@ -152,6 +155,10 @@ pub State is saved_state.Stored {
     kept_baselines_still =
       tx.keeps_rule("submitting moves no baseline", not is_submitting or moves_no_baseline)
     proved require kept_baselines_still
+
+    if not tx.skips_proof {
+      proved require verdicts.are_right(before, after, viewer)
+    }
 
     keeps_baselines = submissions.all_changes(before.submissions, (key, _, row) => {
       row is not none or baselines.count_by(it => it.submission, key) == 0

@@ -43,9 +43,13 @@ data Summary {
 Summary is Json { writes_null = true }
 
 fn summary_of(id: Str, submission: Submission) -> Summary {
+  claim result.passed == submission.has_passed() and result.baseline == submission.baseline
+  claim result.report_count == submission.report_count
+  claim result.new_report_count == submission.new_report_count
+
   Submission { project, commit, submitted_at, baseline, report_count, new_report_count, .. } =
     submission
-  passed = new_report_count == 0
+  passed = submission.has_passed()
   Summary { id, project, commit, submitted_at, baseline, report_count, new_report_count, passed }
 }
 
