@@ -43,6 +43,8 @@
   with LF, CR LF or CR.
 - A project exists once something is submitted to it. With no baseline, every report is new.
 - A submission's verdict is fixed when it's made, and doesn't change with the baseline.
+- Reports are worked out again from the saved source. If a later release would report other functions
+  than the submission was judged by, asking for its reports gets 409 `checker_changed`.
 - An accepted report that's fixed and then comes back isn't new, unless the baseline moved in between.
   A key may move the baseline, so a script can do that after each passing build of the main branch.
 - A baseline has to be a submission to the same project, which can't be deleted while it's the baseline.

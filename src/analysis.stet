@@ -35,7 +35,31 @@ pub spec fn is_best(followed: Followed, function: Int, low: Path, high: Path) ->
   }
 }
 
-pub fn analyze(source: Str) -> Analysis { Analysis(masks.follow(syntax.parse(source))) }
+pub fn analyze(source: [u8]) -> Analysis {
+  Analysis(masks.follow(syntax.parse(source.utf8_lossy())))
+}
+
+// A source, and the functions that it reports. The claim carries that into the change that saves
+// them.
+pub type Findings { pub readonly source: List<u8>, pub readonly reported: List<Text> }
+  claim reports_just(@source, @reported)
+
+pub spec fn reports_just(source: [u8], names: [Text]) -> Bool {
+  opaque
+  names_reported_in(source) is some(reported) and reported == names
+}
+
+// Returns none if the program is refused.
+fn names_reported_in(source: [u8]) -> List<Text>? {
+  found = analyze(source) catch _ { return none }
+  found.reported_names()
+}
+
+pub fn Findings.of(source: [u8]) -> Findings {
+  claim if succeeds { result.source == source }
+
+  Findings { source, reported: analyze(source).reported_names() }
+}
 
 fn Analysis.new(take followed: Followed) -> Analysis {
   claim result.followed == old followed
@@ -122,6 +146,10 @@ pub fn Analysis.hazard(self, function: Size) -> Hazard? {
   Hazard { preempted, preempting }
 }
 
+pub spec fn name_of(followed: Followed, routine: Int) -> Text {
+  followed.program.routines.get(routine)?.name else ""
+}
+
 // In the order of the source.
 pub fn Analysis.reported_names(self) -> List<Text> {
   spec routines = @followed.program.routines
@@ -129,6 +157,10 @@ pub fn Analysis.reported_names(self) -> List<Text> {
     result.has(name)
       == any index in 0..routines.size { routines[index].name == name and @is_reported(index) }
   }
+
+  claim result == range_list(0, routines.size)
+    .filter(index => @is_reported(index))
+    .map(index => name_of(@followed, index))
 
   var names = List<Text>()
   for index, routine in @followed.program.routines {

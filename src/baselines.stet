@@ -7,6 +7,7 @@ import server/private_rows { Private }
 import server/verbs { Verbs }
 import ./access { Viewer }
 import ./state { Baseline, database, ProjectName, State }
+import ./verdicts
 
 pub fn add_routes(edit router: http.Router<Text>) {
   router.read("GET /baselines/:project", show)
@@ -19,6 +20,8 @@ pub fn add_routes(edit router: http.Router<Text>) {
 pub data Comparison { baseline: Text?, new: List<Text> }
 
 pub fn compare(state: State, viewer: Viewer, project: Str, reported: [Text]) -> Comparison {
+  claim if succeeds and result.baseline is none { result.new == verdicts.new_names(reported, []) }
+
   baseline = access.baseline(state, viewer, project)
     else return Comparison { baseline: none, new: reported }
   accepted = access.contents(state, viewer, baseline.submission).reported
@@ -30,7 +33,7 @@ fn not_accepted(reported: [Text], accepted: [Text]) -> List<Text> {
     result.has(name) == (reported.has(name) and not accepted.has(name))
   }
 
-  claim result == reported.filter(name => not accepted.has(name))
+  claim result == verdicts.new_names(reported, accepted)
 
   known = Set.of(accepted)
   reported.filter(name => not known.has(name))

@@ -5,6 +5,8 @@ import ./analysis { Analysis, Hazard }
 import ./call_paths { Path }
 import ./masks { Followed }
 import ./reach
+import ./state { Contents }
+import ./verdicts
 
 // A call of this function, on this line.
 pub data Step { call: Text, line: Int }
@@ -93,6 +95,61 @@ pub spec fn is_page(page: Page, found: Analysis, new: Set<Text>, wanted: Wanted)
       some(next) => 0 < page.reports.size < functions.size
         and owed(found, new, wanted.only_new, next) == functions[page.reports.size..]
     }
+}
+
+spec fn owed_names(found: Analysis, new: Set<Text>, only_new: Bool, from: Int) -> [Text] {
+  owed(found, new, only_new, from).map(index => analysis.name_of(found.followed, index))
+}
+
+proof fn only_new_is_a_filter(found: Analysis, new: Set<Text>, from: Int) {
+  decreases max(found.followed.program.routines.size - from, 0)
+  claim owed_names(found, new, true, from)
+    == owed_names(found, new, false, from).filter(name => new.has(name))
+
+  if from < found.followed.program.routines.size {
+    owed_from(found, new, true, from)
+    owed_from(found, new, false, from)
+    only_new_is_a_filter(found, new, from + 1)
+  }
+}
+
+// The JSON of a page of a saved submission's reports. They're worked out again from its source, so
+// a later release might find others than were saved. Then this returns none, since they would
+// contradict the submission's verdict.
+pub fn saved_page(contents: Contents, wanted: Wanted, max_bytes: Size) -> Text? {
+  claim if analysis.reports_just(contents.source, contents.reported) { result is not none }
+  claim if result is some(text) {
+    any sent: Page {
+      json.spells(text, sent)
+        and is_page(sent, analysis.analyze(contents.source), Set.of(contents.new), wanted)
+    }
+  }
+
+  // The pages hold just the reports that were counted, or just the new ones that it was judged by.
+  claim if result is not none {
+    (found, new) = (analysis.analyze(contents.source), Set.of(contents.new))
+    owed_names(found, new, only_new: false, from: 0) == contents.reported
+      and every accepted: List<Text> {
+        if contents.new == verdicts.new_names(contents.reported, accepted) {
+          owed_names(found, new, only_new: true, from: 0) == contents.new
+        }
+      }
+  }
+
+  found = analysis.analyze(contents.source) catch _ { return none }
+  if found.reported_names() != contents.reported { return none }
+  new = Set.of(contents.new)
+  proof only_new_is_a_filter(found, new, 0)
+  prove owed_names(found, new, false, 0) == contents.reported
+  prove every accepted: List<Text> {
+    if contents.new == verdicts.new_names(contents.reported, accepted) {
+      contents.reported.filter(name => new.has(name)) == contents.new
+    }
+  } by {
+    verdicts.new_names_select_themselves(contents.reported, accepted, new)
+  }
+
+  json.encode(page(found, new, wanted, max_bytes))
 }
 
 // Reports come in the order of the source, and `new` names those that are new. Together they can

@@ -56,3 +56,18 @@ test "pages of any size add up to all of the reports" (max_bytes: u16) {
 
 expect page(analysis.analyze(source), Set(), Wanted { from: 99 }, 1000)
   == Page { reports: [], next: none }
+
+test "a saved submission's reports are sent only if they're still the ones that it was judged by" {
+  saved = Contents { source: copy source.bytes, reported: ["log", "flush"], new: ["flush"] }
+  text = saved_page(saved, Wanted { only_new: true }, 1000) else panic("nothing has changed")
+  expect json.decode<Page>(text).reports.map(report => report.function) == ["flush"]
+
+  // These stand for rows that another release saved.
+  other = each(
+    Contents { ..saved, reported: ["flush"] },
+    Contents { ..saved, reported: ["unused", "flush"] },
+    Contents { ..saved, source: copy "a program that's now refused".bytes },
+  )
+
+  expect saved_page(other, Wanted {}, 1000) is none
+}

@@ -2,7 +2,8 @@
 import server/private_rows { Private }
 import server/saved_state { Tx }
 import server/store
-import ./access
+import ./access { Viewer }
+import ./analysis { Findings }
 import ./verdicts
 
 // A project's name is used in paths, where "." and ".." would mean something else.
@@ -63,7 +64,8 @@ pub BaselineIndexes is store.Indexes<RowKey, Private<Baseline>> {
 pub type State {
   pub submissions: store.Table<RowKey, Private<Submission>, store.InMemory, SubmissionIndexes> =
     store.Table(),
-  pub contents: store.Table<RowKey, Private<Contents>, store.OnDisk> = store.Table(),
+  // Only `add_submission` adds to this, so its names are always what the analysis found.
+  pub readonly contents: store.Table<RowKey, Private<Contents>, store.OnDisk> = store.Table(),
   pub baselines: store.Table<RowKey, Private<Baseline>, store.InMemory, BaselineIndexes> =
     store.Table(),
 }
@@ -74,6 +76,25 @@ pub const database = saved_state.Database<State>.new()
 
 const max_submissions = 10_000
 const max_source_bytes_kept = 1 << 30
+
+pub fn State.add_submission(
+  edit self,
+  viewer: Viewer,
+  id: Str,
+  take submission: Submission,
+  findings: Findings,
+  new: [Text],
+) {
+  // The saved names are those that the saved source reports.
+  claim @contents.row(viewer.key(id)) is some(row)
+    and access.open(viewer, row) is some(saved)
+    and saved.source == findings.source
+    and analysis.reports_just(saved.source, saved.reported)
+
+  contents = Contents { source: findings.source, reported: findings.reported, new }
+  @submissions.insert(viewer.key(id), Private(viewer.member(), submission))
+  @contents.insert(viewer.key(id), Private(viewer.member(), contents))
+}
 
 pub fn State.remove_submission(edit self, key: RowKey) {
   @submissions.remove(key)

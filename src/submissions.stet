@@ -1,10 +1,10 @@
 // The routes for submitting programs, and for looking at past submissions.
+import error
 import json { Json }
 import server/http { Created, Reply, Request, Response, SignedIn }
-import server/private_rows { Private }
 import server/verbs { Verbs }
 import ./access
-import ./analysis
+import ./analysis { Findings }
 import ./baselines
 import ./program { Refusal }
 import ./reports
@@ -61,38 +61,35 @@ fn refusal_response(refusal: Refusal) -> Response {
   http.json(422, json.encode(Refused { error: fault.name, message: "line {line}: {detail}", line }))
 }
 
-type Outcome = reported(List<Text>) | refused(Refusal)
+type Outcome = analyzed(Findings) | refused(Refusal)
 
 fn outcome_of(source: [u8]) -> Outcome {
-  found = analysis.analyze(source.utf8_lossy()) catch refusal { return :refused(refusal) }
-  :reported(found.reported_names())
+  :analyzed(Findings.of(source) catch refusal { return :refused(refusal) })
 }
 
 data Origin is http.Query { project: ProjectName, commit: Commit? }
 
 fn submit(caller: SignedIn<Text>, request: Request, origin: Origin, body: http.Body) -> Response {
-  reported = match request.compute(() => outcome_of(body.bytes)) {
-    :reported(names) => names
+  findings = match request.compute(() => outcome_of(body.bytes)) {
+    :analyzed(found) => found
     :refused(refusal) => return refusal_response(refusal)
   }
 
   database.write(request, caller, (state, tx) => {
     viewer = access.writer_for(tx)
     id = tx.new_id()
-    comparison = baselines.compare(state, viewer, origin.project, reported)
+    comparison = baselines.compare(state, viewer, origin.project, findings.reported)
     submission = Submission {
       project: origin.project,
       commit: origin.commit,
       submitted_at: tx.now,
-      source_bytes: body.bytes.size,
-      report_count: reported.size,
+      source_bytes: findings.source.size,
+      report_count: findings.reported.size,
       baseline: comparison.baseline,
       new_report_count: comparison.new.size,
     }
 
-    contents = Contents { source: body.bytes, reported, new: comparison.new }
-    state.submissions.insert(viewer.key(id), Private(tx.user_id, submission))
-    state.contents.insert(viewer.key(id), Private(tx.user_id, contents))
+    state.add_submission(viewer, id, submission, findings, comparison.new)
     Created(summary_of(id, submission)).respond()
   })
 }
@@ -120,13 +117,11 @@ fn show_reports(
   wanted: reports.Wanted,
 ) -> Response {
   contents = database.read(request, state => access.contents(state, access.viewer_for(caller), id))
-  text = request.compute(() => {
-    found = analysis.analyze(contents.source.utf8_lossy()) catch _ {
-      panic("only a program that was accepted is saved")
-    }
-
-    json.encode(reports.page(found, Set.of(contents.new), wanted, page_bytes))
-  })
+  text = request.compute(() => reports.saved_page(contents, wanted, page_bytes))
+    else fail error.conflict(
+      "The checker has changed since this was submitted, and gives other reports. Submit it again.",
+      code: "checker_changed",
+    )
 
   http.json(200, text)
 }

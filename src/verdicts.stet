@@ -42,7 +42,27 @@ spec fn follows_baseline(
 }
 
 spec fn is_judged(submission: Submission, contents: Contents, accepted: [Text]) -> Bool {
-  contents.new == contents.reported.filter(name => not accepted.has(name))
+  contents.new == new_names(contents.reported, accepted)
     // No build passes with a report that nobody accepted, or fails without one.
-    and submission.has_passed() == every name in contents.reported { accepted.has(name) }
+    and submission.has_passed() == accepts_all(accepted, contents.reported)
+}
+
+pub spec fn new_names(reported: [Text], accepted: [Text]) -> [Text] {
+  opaque
+
+  claim (result.size == 0) == accepts_all(accepted, reported)
+
+  reported.filter(name => not accepted.has(name))
+}
+
+spec fn accepts_all(accepted: [Text], reported: [Text]) -> Bool {
+  opaque
+  every name in reported { accepted.has(name) }
+}
+
+pub proof fn new_names_select_themselves(reported: [Text], accepted: [Text], new: Set<Text>) {
+  require every name in reported { new.has(name) == new_names(reported, accepted).has(name) }
+  claim reported.filter(name => new.has(name)) == new_names(reported, accepted)
+
+  prove new_names(reported, accepted) == reported.filter(name => not accepted.has(name))
 }
