@@ -177,6 +177,95 @@ test "a baseline belongs to one project of one member" {
   })
 }
 
+type Project = pump | fan
+data Shared { has_log: Bool, has_send: Bool }
+
+// A `u8` picks one of the submissions so far, even if it has been deleted.
+type Action = submit(Project, Shared) | accept(Project, u8) | clear(Project) | delete(u8) | crash
+type Actions = List<Action> where it.size <= 20
+
+data Kept { id: Text, project: Project, summary: Text, names: List<Text>, new: List<Text> }
+type Model { ids: List<Text> = [], kept: List<Kept> = [], baselines: Map<Project, Kept> = Map() }
+
+fn Model.pick(self, number: u8) -> Text {
+  if @ids.is_empty() { "none" } else { @ids[Int(number) % @ids.size] }
+}
+
+fn Model.act(edit self, client: TestClient, action: Action) {
+  match action {
+    :submit(project, functions) => {
+      var names = List<Text>()
+      if functions.has_log { names.push("log") }
+      if functions.has_send { names.push("send") }
+      baseline = @baselines.get(project)
+      new = names.filter(name => baseline?.names.has(name) != true)
+
+      reply = client.post("/submissions?project={project.name}", sharing(names), :text)
+      expect reply.status() == 201 and passed(reply) == new.is_empty()
+      expect reply.int_at("report_count") == names.size
+      expect reply.int_at("new_report_count") == new.size
+      expect reply.json_at("baseline") == (baseline.map(it => json.quote(it.id)) else "null")
+      id = reply.text_at("id")
+      @ids.push(id)
+      @kept.push(Kept { id, project, summary: reply.body, names, new })
+    }
+    :accept(project, number) => {
+      id = @pick(number)
+      status = client.put("/baselines/{project.name}", json.object().put("submission", id).finish())
+        .status()
+      match @kept.first_where(it => it.id == id) {
+        none => expect status == 404
+        some(chosen) if chosen.project != project => expect status == 409
+        some(chosen) => {
+          expect status == 200
+          @baselines[project] = chosen
+        }
+      }
+    }
+    :clear(project) => {
+      expected = if @baselines.swap_remove(project) is none { 404 } else { 204 }
+      expect client.delete("/baselines/{project.name}").status() == expected
+    }
+    :delete(number) => {
+      id = @pick(number)
+      status = client.delete("/submissions/{id}").status()
+      if @baselines.any((_, baseline) => baseline.id == id) {
+        expect status == 409
+      } else {
+        expect status == if @kept.any(it => it.id == id) { 204 } else { 404 }
+        @kept.retain(it => it.id != id)
+      }
+    }
+    :crash => {
+      kill()
+      start([])
+    }
+  }
+}
+
+fn reported_in(page: Reply) -> List<Text> {
+  List.filled_by(page.int_at("reports.size"), i => page.text_at("reports.{i}.function"))
+}
+
+test "verdicts, baselines and reports agree with a plain model" (actions: Actions) {
+  with_server(() => {
+    ann = sign_up("ann")
+    var model = Model {}
+
+    // Starting with a baseline makes the interesting cases common.
+    model.act(ann, :submit(:pump, Shared { has_log: true, has_send: false }))
+    model.act(ann, :accept(:pump, 0))
+    for action in actions { model.act(ann, action) }
+
+    expect ann.get("/submissions").int_at("submissions.size") == model.kept.size
+    for Kept { id, summary, names, new, .. } in model.kept {
+      expect ann.get("/submissions/{id}").body == summary
+      expect reported_in(ann.get("/submissions/{id}/reports")) == names
+      expect reported_in(ann.get("/submissions/{id}/reports?only_new=true")) == new
+    }
+  })
+}
+
 test "a submission that races with a new baseline is judged by the one that it names" {
   with_server(() => {
     ann = sign_up("ann")
