@@ -16,6 +16,7 @@ import ./access
 import ./accounts
 import ./baselines
 import ./keys
+import ./privacy
 import ./state { database }
 import ./submissions
 

@@ -413,6 +413,16 @@ test "nobody else can tell that Ann has submitted a program" {
   })
 }
 
+// Bo has a project of the same name, so his verdicts would show it if Ann's baseline counted.
+test "nobody else can tell which reports Ann has accepted" {
+  two_worlds.run(with_server, worlds => {
+    (ann, bo) = (set_up_customer("ann").people[0], set_up_customer("bo").people[0])
+    chosen = submit(ann, sharing(["log"]))
+    _ = worlds.secretly(owner: ann, outsiders: [bo, anonymous()], () => accept(ann, chosen))
+    expect not passed(submit(bo, sharing(["log"])))
+  })
+}
+
 test "an old session needs the password to delete the account" {
   with_server(() => {
     ann = sign_up("ann")
