@@ -10,7 +10,16 @@ data Draft { name: Str, line: Int, priority: Int?, body: List<DraftStatement> }
 data DraftStatement { line: Int, action: DraftAction }
 type DraftAction = call(Str) | mask | unmask
 
+// A baseline knows a function only by its name, so accepting one mustn't accept another.
+pub spec fn has_distinct_names(program: Program) -> Bool {
+  every j in 0..program.routines.size {
+    every i in 0..j { program.routines[i].name != program.routines[j].name }
+  }
+}
+
 pub fn parse(source: Str) -> Program {
+  claim if succeeds { has_distinct_names(result) }
+
   // A lone CR has to end a comment too, or the code after it would silently go unchecked.
   text = source.trim_prefix("\u{feff}").replace("\r\n", "\n").replace("\r", "\n")
   var parser = Parser(text), drafts = List<Draft>()
@@ -89,8 +98,12 @@ fn Parser.statement(edit self) -> DraftStatement {
 }
 
 fn resolve(drafts: [Draft]) -> Program {
+  claim if succeeds { has_distinct_names(result) }
+
   var indexes = Map<Str, Size>()
   for index, Draft { name, line, .. } in drafts {
+    invariant every done in 0..index { indexes.get(drafts[done].name) == done }
+
     if indexes.get(name) is some(first) {
       detail = "`{name}` is already defined on line {drafts[first].line}"
       fail Refusal { fault: :duplicate_name, line, detail }

@@ -1,3 +1,5 @@
+import random
+
 test "a program is read with its lines, priorities and callees" {
   source = [
     "# A comment may say unmask or }.",
@@ -74,4 +76,56 @@ test "any text is read, or refused with one of its lines" (picks: List<u8>, tail
   _ = parse(source) catch e {
     expect 1 <= e.line <= source.count("\n") + source.count("\r") + 1
   }
+}
+
+// Writes a program with every kind of gap between its words, and counts the lines as it goes.
+type Writer { rng: random.Rng, source: Text = "", line: Int = 1 }
+
+// Returns the line that the word is on.
+fn Writer.write(edit self, word: Str) -> Int {
+  gaps = [
+    (" ", 0),
+    ("\t ", 0),
+    (" \n", 1),
+    (" \r\n", 1),
+    (" \r", 1),
+    ("\n\r\r\n", 3),
+    ("# é } unmask\n", 1),
+    ("#\r", 1),
+  ]
+  (gap, breaks) = gaps[@rng.below(gaps.size)]
+  @source.add("{gap}{word}")
+  @line += breaks
+  @line
+}
+
+test "a valid program is read back as it was written, however it's laid out" (seed: Int) {
+  // These are near misses of the keywords and of each other. The first two are handlers.
+  names = ["handler_", "Mask", "masks", "call1", "_", "f", "F", "unmask_all"]
+  var writer = Writer { rng: random.new(seed) }, routines = List<Routine>()
+  for index, name in names {
+    priority = if index < 2 { some(writer.rng.below(1 << 40)) } else { none }
+    line = writer.write(if priority is none { "function" } else { "handler" })
+    _ = writer.write(name)
+    if priority is some(number) { _ = (writer.write("priority"), writer.write("{number}")) }
+    _ = writer.write("\{")
+
+    var body = List<Statement>()
+    for _ in 0..writer.rng.below(5) {
+      body.push(match writer.rng.below(names.size) {
+        0 => Statement { line: writer.write("mask"), action: :mask }
+        1 => Statement { line: writer.write("unmask"), action: :unmask }
+        callee => {
+          call_line = writer.write("call")
+          _ = writer.write(names[callee])
+          Statement { line: call_line, action: :call(callee) }
+        }
+      })
+    }
+
+    _ = writer.write("}")
+    routines.push(Routine { name, line, priority, body })
+  }
+
+  expect parse(writer.source).routines == routines
 }
