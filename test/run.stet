@@ -11,6 +11,7 @@ data Joined is Json { token: Text }
 data NewKey is Json { label: Text, password: Text }
 data Key is Json { key: Text }
 data Summary is Json { id: Text, report_count: Int, passed: Bool }
+data Refused is Json { error: Text }
 data Step { call: Text }
 data Witness { path: List<Step> }
 data Report { function: Text, preempted: Witness, preempting: Witness }
@@ -26,6 +27,21 @@ fn longest_chain() -> Text {
   for n in 1..chain_length { source.add("function f{n}\{call f{n + 1}}\n") }
   source.add("function f{chain_length}\{}")
   source + " ".repeat(max_source_bytes - source.size)
+}
+
+// The slowest refusal: a recursion as large as is allowed, whose search takes every round.
+fn largest_recursion() -> Text {
+  start = "handler h priority 1 \{ {"mask ".repeat(100)} call f } function g \{ }"
+    + "function f \{ unmask call f mask "
+  start + "call g ".repeat((max_source_bytes - start.size - 1) / 7) + "}"
+}
+
+// The code that the server refuses a program with, which only the response's body has.
+fn refusal_code(api: web.Client, source: Str) -> Text {
+  request = web.Request { method: "POST", body: :bytes("text/plain", copy source.bytes) }
+  :response(reply) = api.send("/submissions?project=pump", request) else panic("no response came")
+  if reply.status != 422 { panic("the program wasn't refused") }
+  json.decode<Refused>(reply.body).error
 }
 
 fn submit(api: web.Client, source: Str) -> Summary {
@@ -81,6 +97,18 @@ fn main() {
   last = api.get_json<Page>("/submissions/{summary.id}/reports?from={chain_length + 1}")
   check_page(last, chain_length)
   if last.next is not none { panic("there's a page after the last") }
+
+  // The largest submission can be a baseline, and can be judged by one.
+  chosen = json.object().put("submission", summary.id).finish()
+  _ = api.request("/baselines/pump", web.Request {
+    method: "PUT",
+    body: :bytes("application/json", copy chosen.bytes),
+  })
+
+  if not submit(api, longest_chain()).passed { panic("an accepted report is still new") }
+  if refusal_code(api, largest_recursion()) != "unbalanced_recursion" {
+    panic("the refusal is wrong")
+  }
 
   // On Windows, :term is a kill.
   stopped = exec.stop(server, :term, 10s)
