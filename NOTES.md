@@ -7,6 +7,10 @@
   with interrupts masked, unmask them, and be preempted in the rest of its body. The spec says that
   a function that is reached only with interrupts masked is never reported, so it isn't. The
   functions that it calls after the unmask are.
+- **Should a recursive function be allowed to lift its caller's mask?** `f { unmask mask call f }`
+  has no unmatched unmask if it's only called masked, so the spec gives no reason to refuse it. It's
+  refused all the same, as `unbalanced_recursion`, since the analysis takes a recursive function to
+  need no mask from its caller.
 - **Is a report new when another handler starts to reach a function that's already reported?** The
   spec speaks of per-function reports, so there is one report for each function, and it's new only
   if the baseline has none for a function of that name.
@@ -25,6 +29,8 @@
    analyzed.
 6. A build with a new report keeps failing until I fix it or accept it.
 7. Nobody else can see or change my programs, reports or baselines.
+8. My program is only refused for a fault that it has, on the line that I'm told.
+9. The reports that I read for a submission are the ones that it was judged by, each once.
 
 ## Other rules
 

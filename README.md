@@ -63,7 +63,7 @@ function enqueue { }
 - An unmask is refused if any path reaches it with no mask to match. A function that nothing calls
   starts with no mask.
 - Functions may be recursive, if each one in the cycle unmasks just what it masks, counting what its
-  callees do.
+  callees do. So one of them can't lift its caller's mask, even for a moment.
 
 ## Routes
 
@@ -87,24 +87,66 @@ codes are `bad_syntax`, `duplicate_name`, `unknown_function`, `call_to_handler`,
 
 ## What's proved, and what's tested
 
-These are proved for every program, once it has been parsed:
+### Proved
 
-- Each reported function has a real call path from each of its two handlers.
+**Reports,** for every program once it has been parsed, as far as the JSON of each page:
+
+- A report has a real call path from each of its two handlers, with the right names, priorities and
+  lines, and each path on its own side.
 - Interrupts are unmasked at the end of the lower handler's path, so a function that is reached only
   with interrupts masked is never reported.
 - The preempting handler is a different one, of strictly higher priority.
 - Every function that has two such paths is reported.
+- The two handlers are the lowest and the highest that could be named, and a tie goes to the first in
+  the source. Neither has a shorter path that would do.
+- Following `next` gives each report once, in the order of the source, and comes to an end.
+
+**Refusals,** for every program once it has been parsed:
+
 - If a program is accepted, no path from a handler comes to an unmask with no mask to match.
-- Given the names that a submission and its baseline report, the new ones are exactly those that the
-  baseline lacks.
-- A saved row can only be opened for its owner, if sign-in and the store are right.
+- A program is only refused for a fault that it has, on the line that's named. `unmatched_unmask`
+  names an unmask that a real path reaches with no mask left, from a handler or from a function that
+  nothing calls. A call of a recursive function counts as leaving the mask as it was. Which functions
+  are recursive is only tested.
 
-Checked at run time: the proofs about masks rely on what each function does to the mask, which is
-checked against its body in every analysis. Every change to the store is checked to touch only its
-member's rows, and to keep within the quotas.
+**Verdicts,** for every route that changes the store:
 
-Only tested: parsing; that a valid program isn't refused, and which line a refusal names; which two
-handlers and paths a report picks; turning paths into names, lines and pages; finding the baseline
-and setting `passed`; keys, compression, and surviving a crash. The analysis is also compared with a
-model that runs each handler, on 20,000 random programs, and a script runs a 4 MiB program through
-the built server.
+- A submission has passed exactly when its project's baseline at that moment reports every function
+  that it reports. With no baseline, it has passed only if it has no reports. No two functions share
+  a name, so accepting one accepts no other in that program.
+- Its counts are those of its saved names, which are what the analysis finds in its saved source. The
+  pages hold just those names, or with `only_new` just the new ones.
+- A baseline can only be set to one of the member's submissions to the same project.
+- Submitting moves no baseline, a submission is never edited, and it's saved and removed together
+  with its source.
+
+**Privacy,** if sign-in is right and each handler passes on its real caller:
+
+- A change touches only its member's rows, and a saved row can only be opened for its owner.
+- Looking up a submission, its source or a baseline, and comparing with a baseline, give the same
+  answer or refusal whatever other members have saved. This leaves out the list of submissions, the
+  quotas and timing. An id starts with a counter, so it shows roughly how busy the server has been.
+
+The proofs trust Stet's store. They're about calls that return, so they don't rule out a panic or a
+request that runs out of time, either of which gets an error and no verdict.
+
+### Checked at run time
+
+- In every analysis: that each function is worked out after its callees, and that what it's taken to
+  do to the mask is what its body does. The proofs about masks rely on that.
+- On every request for reports: that the source still reports the saved names. That can only fail if
+  a release changes the analysis, and then the request gets 409 `checker_changed`.
+- On every change: that a baseline's submission isn't deleted, and that the quotas are kept.
+
+### Only tested
+
+- Parsing and its refusals, and that the analysis of a valid program ends without a panic.
+- Which fault is named if there are several, and that a recursion which really runs out of masks gets
+  `unmatched_unmask`.
+- That each route accepts a valid request, and sends what the proved functions return for it.
+- The size of a page, the list of submissions, accounts, keys, compression, and surviving a crash.
+
+The pages and refusals of 20,000 random programs, half of which may be recursive, are compared with
+a model that runs each handler. Random sequences of requests are compared with a model of the
+baselines, and other tests check that no reply to one member depends on what another has submitted or
+accepted. A script runs 4 MiB programs through the built server.
