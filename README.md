@@ -106,8 +106,9 @@ codes are `bad_syntax`, `duplicate_name`, `unknown_function`, `call_to_handler`,
 - If a program is accepted, no path from a handler comes to an unmask with no mask to match.
 - A program is only refused for a fault that it has, on the line that's named. `unmatched_unmask`
   names an unmask that a real path reaches with no mask left, from a handler or from a function that
-  nothing calls. A call of a recursive function counts as leaving the mask as it was. Which functions
-  are recursive is only tested.
+  nothing calls. A call of a recursive function counts as leaving the mask as it was. Which
+  functions are recursive is only tested, and so is the refusal of a program that nests masks beyond
+  64 bits.
 
 **Verdicts,** for every route that changes the store:
 

@@ -69,6 +69,7 @@ pub fn follow(take program: Program) -> Followed {
 
   // A program is only refused for a fault that it has, so a valid one isn't.
   // - Which functions are recursive comes from the graph library, and is only tested.
+  // - It says nothing of a program whose shifts don't fit in an Int, which is far too deep anyway.
   claim every shifts: List<Int> {
     if fails refusal and are_shifts(shifts, old program, CallGraph.of(old program).is_recursive) {
       is_earned(refusal, old program, CallGraph.of(old program).is_recursive, shifts)
