@@ -79,11 +79,30 @@ test "a recursion that's slow to run out of masks is still refused with the unma
   expect refusal_of([handler, `function f {`, "unmask call f mask }"]) == (fault, 3)
 }
 
+// Each function calls the one before it twice, so the last runs the statement 2^levels times.
+fn doubling(name: Str, statement: Str, levels: Int) -> Text {
+  var lines: List<Text> = ["function {name}0 \{ {statement} }"]
+  for n in 1..=levels {
+    lines.push("function {name}{n} \{ call {name}{n - 1} call {name}{n - 1} }")
+  }
+
+  lines.join("\n")
+}
+
 test "a depth that doubles with each call is refused before it overflows" {
-  var lines: List<Text> = ["function f0 \{ {each("mask", "unmask")} }"]
-  for n in 1..=70 { lines.push("function f{n} \{ call f{n - 1} call f{n - 1} }") }
-  lines.push(`handler h priority 1 { call f70 }`)
-  expect refusal_of([lines.join("\n")]) == (:nested_too_deeply, 31)
+  expect refusal_of([doubling("f", "mask", 70), `handler h priority 1 { call f70 }`])
+    == (:nested_too_deeply, 31)
+}
+
+test "a stray unmask is refused with its line, however many paths lead to it" {
+  levels = each(29, 30, 70)
+  caller = each(
+    "handler h priority 1 \{ call f{levels} }",
+    "handler h priority 1 \{ mask mask call f{levels} unmask unmask }",
+    "handler h priority 1 \{ call r } function r \{ call r call f{levels} call f{levels} }",
+  )
+
+  expect refusal_of([doubling("f", "unmask", levels), caller]) == (:unmatched_unmask, 1)
 }
 
 // A program that masks this many times on its second line, by calls that each double the last.
