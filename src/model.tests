@@ -11,7 +11,8 @@ data Sketch { priority: Int?, body: List<Op> }
 
 const handler_count = 3
 const routine_count = 8
-const every_index: List<Int> = List.filled_by(routine_count, index => index)
+
+fn indexes_of(sketches: [Sketch]) -> List<Int> { List.filled_by(sketches.size, index => index) }
 
 fn random_program(edit rng: random.Rng, may_recurse: Bool) -> List<Sketch> {
   var sketches = List<Sketch>()
@@ -43,9 +44,29 @@ fn random_program(edit rng: random.Rng, may_recurse: Bool) -> List<Sketch> {
   shuffled(edit rng, sketches)
 }
 
+// A valid program with far more paths than could be run, and then one unmask is put in anywhere.
+fn large_program_with_a_stray_unmask(edit rng: random.Rng) -> List<Sketch> {
+  size = 2 + rng.below(200)
+  var sketches = List<Sketch>()
+  for index in 0..size {
+    var body = List<Op>()
+    for callee in [index + 1, index + 1 + rng.below(2)] {
+      if callee < size { body.push(:call(callee)) }
+    }
+
+    rng.shuffle(edit body)
+    if rng.below(40) == 0 { body = [Op.mask] + body + [Op.unmask] }
+    sketches.push(Sketch { priority: if index == 0 { some(1) } else { none }, body })
+  }
+
+  edit body = sketches[rng.below(size)].body
+  body.insert(rng.below(body.size + 1), :unmask)
+  shuffled(edit rng, sketches)
+}
+
 // The same program in another order, so that a handler or a callee may be anywhere in the source.
 fn shuffled(edit rng: random.Rng, sketches: [Sketch]) -> List<Sketch> {
-  var places = copy every_index, moved = copy sketches
+  var places = indexes_of(sketches), moved = copy sketches
   rng.shuffle(edit places)
   for index, sketch in sketches {
     moved[places[index]] = Sketch {
@@ -170,7 +191,7 @@ fn expected_reports(sketches: [Sketch]) -> List<Expected> {
 
 // The handlers, and the functions that nothing calls.
 fn starts_of(sketches: [Sketch]) -> List<Int> {
-  every_index.filter(index => not sketches.any(sketch => sketch.body.has(:call(index))))
+  indexes_of(sketches).filter(index => not sketches.any(sketch => sketch.body.has(:call(index))))
 }
 
 fn first_unmatched_line(sketches: [Sketch]) -> Int? {
@@ -178,7 +199,7 @@ fn first_unmatched_line(sketches: [Sketch]) -> Int? {
 }
 
 fn recursive_functions(sketches: [Sketch]) -> List<Int> {
-  every_index.filter(index => {
+  indexes_of(sketches).filter(index => {
     var reached: List<Int> = [index], next = 0
     while reached.get(next) is some(routine) {
       if sketches[routine].body.has(:call(index)) { return true }
@@ -196,42 +217,57 @@ fn recursive_functions(sketches: [Sketch]) -> List<Int> {
 // Unlike a Run, this goes round a recursion again whenever that enters a function at a new depth.
 // A call of a recursive function returns with the depth as it was.
 type Exploration {
-  recursive: List<Int>,
-  seen: Set<(Int, Int)> = Set(),
+  recursive: Set<Int>,
+  ends: Map<(Int, Int), Int?> = Map(),  // How each function ended, by the depth that it started at.
   unmatched_lines: List<Int> = [],
 }
 
 // Only a recursion that keeps masking gets further than this from depth 0.
 const deepest = 40
 
-// Returns the depth at the routine's end.
-fn Exploration.execute(edit self, sketches: [Sketch], routine: Int, start_depth: Int) -> Int {
+// A body that starts this deep has a mask for each unmask, unless it runs very many.
+const plenty = 1000
+
+// Returns the depth at the routine's end, or none if it runs out of masks. It stops there, so an
+// unmask is never blamed for an earlier one.
+fn Exploration.execute(edit self, sketches: [Sketch], routine: Int, start_depth: Int) -> Int? {
   var depth = start_depth
   for at, op in sketches[routine].body {
     match op {
       :mask => depth += 1
+      :unmask if depth > 0 => depth -= 1
       :unmask => {
-        if depth == 0 { @unmatched_lines.push(line_of(sketches, routine) + 1 + at) }
-        depth -= 1
+        @unmatched_lines.push(line_of(sketches, routine) + 1 + at)
+        return none
       }
-      :call(callee) if not @recursive.has(callee) => depth = @execute(sketches, callee, depth)
-      :call(callee) => if 0 <= depth <= deepest and not @seen.has((callee, depth)) {
-        @seen.add((callee, depth))
-        _ = @execute(sketches, callee, depth)
-      }
+      :call(callee) if not @recursive.has(callee) => depth = try @enter(sketches, callee, depth)
+      :call(callee) => if depth <= deepest { _ = @enter(sketches, callee, depth) }
     }
   }
 
   depth
 }
 
+// Runs a function, unless it has already been started at this depth.
+fn Exploration.enter(edit self, sketches: [Sketch], function: Int, depth: Int) -> Int? {
+  if @ends.get((function, depth)) is some(end) { return end }
+  @ends[(function, depth)] = none
+  end = @execute(sketches, function, depth)
+  @ends[(function, depth)] = end
+  end
+}
+
 // Every refusal that the program has earned, as a code and a line. It's valid if there's none.
 fn faults_of(sketches: [Sketch]) -> List<(Fault, Int)> {
-  recursive = recursive_functions(sketches)
+  recursive = Set.of(recursive_functions(sketches))
   var leaks = List<Int>(), lifts = List<Int>()
   for function in recursive {
+    if Exploration { recursive }.execute(sketches, function, plenty) is some(end) and end > plenty {
+      leaks.push(line_of(sketches, function))
+    }
+
     var own = Exploration { recursive }
-    if own.execute(sketches, function, 0) > 0 { leaks.push(line_of(sketches, function)) }
+    _ = own.execute(sketches, function, 0)
     lifts.append(own.unmatched_lines)
   }
 
@@ -316,4 +352,17 @@ test "the reports agree with running each handler, for any seed" (seed: Int, may
   var rng = random.new(seed)
   sketches = random_program(edit rng, may_recurse)
   _ = compare(edit rng, sketches)
+}
+
+test "a large program with one stray unmask is refused where it runs out of masks" {
+  var rng = random.new(1)
+  for _ in 0..200 {
+    sketches = large_program_with_a_stray_unmask(edit rng)
+    _ = analysis.analyze(source_of(sketches)) catch refusal {
+      expect faults_of(sketches).has((refusal.fault, refusal.line))
+      continue
+    }
+
+    panic("the program was accepted")
+  }
 }
