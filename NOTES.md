@@ -44,7 +44,9 @@
   `unbalanced_recursion`. If a path really runs out of masks, within about 32 times round the
   recursion, the refusal is `unmatched_unmask` instead, at the line where it does.
 - A refusal names one fault, even if the program has several.
-- Masks may nest up to 1,000,000,000 deep, counted from the start of any one body.
+- Masks may nest up to 1,000,000,000 deep, counted from the start of any one body, and so may
+  unmasks. If it's only unmasks that pass that limit, and a path runs out of masks, the refusal is
+  `unmatched_unmask`.
 - Bytes that aren't UTF-8 are allowed in comments, and a byte order mark is ignored. A line ends
   with LF, CR LF or CR.
 - A project exists once something is submitted to it. With no baseline, every report is new.

@@ -73,20 +73,31 @@ pub spec fn enters(program: Program, shifts: [Int], start: Int, end: Int, depth:
   any trail: Trail { is_way_in(trail, program, shifts, start, end, depth) }
 }
 
+// A plain `any depth: Int` would only cover 64 bits.
+pub spec data Entered { depth: Int }
+
 // Running `start` from depth 0 comes to an unmask on this line, with no mask left.
 pub spec fn runs_out(program: Program, shifts: [Int], start: Int, line: Int) -> Bool {
   opaque
-  any site: Site, depth: Int {
+  any site: Site, entered: Entered {
     body_of(program, site.routine).get(site.at) == Statement { line, action: :unmask }
-      and enters(
-        program,
-        shifts,
-        start,
-        site.routine,
-        depth - depth_at(program, shifts, site.routine, site.at),
-      )
-      and depth <= 0
+      and enters(program, shifts, start, site.routine, entered.depth)
+      and entered.depth + depth_at(program, shifts, site.routine, site.at) <= 0
   }
+}
+
+pub proof fn runs_out_at(
+  program: Program,
+  shifts: [Int],
+  start: Int,
+  site: Site,
+  entered: Entered,
+  line: Int,
+) {
+  require body_of(program, site.routine).get(site.at) == Statement { line, action: :unmask }
+  require enters(program, shifts, start, site.routine, entered.depth)
+  require entered.depth + depth_at(program, shifts, site.routine, site.at) <= 0
+  claim runs_out(program, shifts, start, line)
 }
 
 pub spec fn leaves_a_mask(program: Program, shifts: [Int], routine: Int) -> Bool {
@@ -158,5 +169,67 @@ pub proof fn enters_callee(
     }
   } by {
     prove is_way_in(Trail { calls: trail.calls + [site] }, program, shifts, start, callee, deeper)
+  }
+}
+
+pub spec fn are_at_most(lower: [Int], upper: [Int]) -> Bool {
+  lower.size == upper.size and every routine, shift in lower { shift <= upper[routine] }
+}
+
+proof fn is_no_deeper(program: Program, lower: [Int], upper: [Int], routine: Int, count: Int) {
+  require are_at_most(lower, upper)
+  claim depth_at(program, lower, routine, count) <= depth_at(program, upper, routine, count)
+}
+
+proof fn runs_out_too(program: Program, lower: [Int], upper: [Int], start: Int, line: Int) {
+  require are_at_most(lower, upper), runs_out(program, upper, start, line)
+  claim runs_out(program, lower, start, line)
+
+  prove every site: Site, entered: Entered, trail: Trail {
+    if body_of(program, site.routine).get(site.at) == Statement { line, action: :unmask }
+        and is_way_in(trail, program, upper, start, site.routine, entered.depth)
+        and entered.depth + depth_at(program, upper, site.routine, site.at) <= 0 {
+      runs_out(program, lower, start, line)
+    }
+  } by {
+    prove every call in trail.calls {
+      depth_at(program, lower, call.routine, call.at)
+        <= depth_at(program, upper, call.routine, call.at)
+    } by {
+      is_no_deeper(program, lower, upper, call.routine, call.at)
+    }
+
+    is_no_deeper(program, lower, upper, site.routine, site.at)
+    spec depth = trail.calls.sum(call => depth_at(program, lower, call.routine, call.at))
+    prove depth <= entered.depth
+    prove is_way_in(trail, program, lower, start, site.routine, depth)
+    runs_out_at(program, lower, start, site, Entered { depth }, line)
+  }
+}
+
+// An unmask that has no mask to match still has none if calls leave fewer masks on.
+pub proof fn stays_unmatched(
+  refusal: Refusal,
+  program: Program,
+  is_recursive: [Bool],
+  lower: [Int],
+  upper: [Int],
+) {
+  require are_at_most(lower, upper), refusal.fault is :unmatched_unmask
+  require is_earned(refusal, program, is_recursive, upper)
+  claim is_earned(refusal, program, is_recursive, lower)
+
+  prove every index in 0..program.routines.size {
+    depth_at_end(program, lower, index) <= depth_at_end(program, upper, index)
+  } by {
+    is_no_deeper(program, lower, upper, index, body_of(program, index).size)
+  }
+
+  prove every start in 0..program.routines.size {
+    if runs_out(program, upper, start, refusal.line) {
+      runs_out(program, lower, start, refusal.line)
+    }
+  } by {
+    runs_out_too(program, lower, upper, start, refusal.line)
   }
 }

@@ -82,9 +82,40 @@ pub fn follow(take program: Program) -> Followed {
   }
 
   calls = CallGraph.of(program)
-  effects = effects_of(program, calls)
-  var walks = List<Walk>()
-  for index in 0..program.routines.size { walks.push(walk_body(program, index, effects)) }
+  estimate = estimate_effects(program, calls)
+  effects = estimate.effects
+  var walks = List<Walk>(), too_deep = copy estimate.too_deep
+  for index in 0..program.routines.size {
+    invariant walks.size == index and are_walks(walks, program, effects)
+    invariant estimate.too_deep is none or too_deep is not none
+    invariant every shifts: List<Int> {
+      if too_deep is some(refusal) and are_shifts(shifts, program, calls.is_recursive) {
+        is_earned(refusal, program, calls.is_recursive, shifts)
+      }
+    }
+
+    walk = walk_body(program, index, effects)
+    too_deep = too_deep else past_limit(program, index, walk)
+    walks.push(walk)
+  }
+
+  // One stray unmask counts once for each path to it, which can be enough to pass the limit.
+  if too_deep is some(refusal) {
+    if leaking_recursion(calls, walks) is not none { fail refusal }
+    stray = find_unmatched(program, calls, effects, walks) else fail refusal
+    prove faults.no_recursion_leaves_a_mask(program, calls.is_recursive, shifts_of(effects))
+    prove is_earned(stray, program, calls.is_recursive, shifts_of(effects))
+    prove every shifts: List<Int> {
+      if are_shifts(shifts, program, calls.is_recursive) {
+        is_earned(stray, program, calls.is_recursive, shifts)
+      }
+    } by {
+      prove faults.are_at_most(shifts, shifts_of(effects))
+      faults.stays_unmatched(stray, program, calls.is_recursive, shifts, shifts_of(effects))
+    }
+
+    fail stray
+  }
 
   check_recursion(program, calls, effects, walks)
   var depths = List<List<Int>>()
@@ -133,15 +164,17 @@ spec fn are_walks(walks: [Walk], program: Program, effects: [Effect]) -> Bool {
 // Works out what a routine does, given what its callees do.
 fn walk_body(program: Program, index: Size, effects: [Effect]) -> Walk {
   spec body = faults.body_of(program, index)
-  claim if succeeds { describes(result.effect, result.depths, body, effects) }
-  claim if succeeds { adds_up(result, program, shifts_of(effects), index) }
+  claim describes(result.effect, result.depths, body, effects)
+  claim adds_up(result, program, shifts_of(effects), index)
   claim every shifts: List<Int> {
-    if agree(body, effects, shifts) {
-      (if succeeds { adds_up(result, program, shifts, index) })
-        and (if fails refusal {
-          refusal.fault is :nested_too_deeply
-            and faults.is_too_deep(program, shifts, index, refusal.line)
-        })
+    if agree(body, effects, shifts) { adds_up(result, program, shifts, index) }
+  }
+
+  claim every shifts: List<Int> {
+    if every statement in body {
+      change(statement.action, shifts) <= shift_of(statement.action, effects)
+    } {
+      faults.depth_at_end(program, shifts, index) <= result.effect.shift
     }
   }
 
@@ -157,38 +190,73 @@ fn walk_body(program: Program, index: Size, effects: [Effect]) -> Walk {
     effect = effect_of(statement.action, effects)
     needs = max(needs, effect.needs - depth)
     depth += effect.shift
-    if depth.abs() > max_depth {
-      detail = "masks or unmasks nest more than {max_depth.with_commas()} deep"
-      fail Refusal { fault: :nested_too_deeply, line: statement.line, detail }
-    }
-
     depths.push(depth)
   }
 
   Walk { effect: Effect { needs, shift: depth }, depths }
 }
 
+// The refusal for a walk that goes past the limit, if it does.
+fn past_limit(program: Program, index: Size, walk: Walk) -> Refusal? {
+  proved require walk.depths.size == faults.body_of(program, index).size + 1
+  claim if result is none {
+    every at in 1..walk.depths.size { -max_depth <= walk.depths[at] <= max_depth }
+  }
+
+  claim every shifts: List<Int> {
+    if result is some(refusal) and adds_up(walk, program, shifts, index) {
+      refusal.fault is :nested_too_deeply
+        and faults.is_too_deep(program, shifts, index, refusal.line)
+    }
+  }
+
+  at = try walk.depths[1..].find_where(depth => depth.abs() > max_depth)
+  Refusal {
+    fault: :nested_too_deeply,
+    line: program.routines[index].body[at].line,
+    detail: "masks or unmasks nest more than {max_depth.with_commas()} deep",
+  }
+}
+
+// The effects are exact unless a routine is too deep. Then no routine is taken to unmask more than
+// the limit, so a path that runs out of masks by these effects really does.
+data Estimate { effects: List<Effect>, too_deep: Refusal? }
+
 // Works out every routine's effect, callees first. Nothing says how deep a recursion goes, so a
 // recursive function is taken to have no effect, and is refused later if its body has one.
-fn effects_of(program: Program, calls: CallGraph) -> List<Effect> {
+fn estimate_effects(program: Program, calls: CallGraph) -> Estimate {
   proved require calls.is_recursive.size == program.routines.size
-  claim if succeeds { result.size == program.routines.size }
+  claim if succeeds { result.effects.size == program.routines.size }
   claim if succeeds {
-    every index, effect in result { not calls.is_recursive[index] or effect.shift == 0 }
+    every index, effect in result.effects { not calls.is_recursive[index] or effect.shift == 0 }
   }
 
   claim every shifts: List<Int> {
     if are_shifts(shifts, program, calls.is_recursive) {
-      (if succeeds { shifts_of(result) == shifts })
-        and (if fails refusal { is_earned(refusal, program, calls.is_recursive, shifts) })
+      (if succeeds {
+        match result.too_deep {
+          none => shifts_of(result.effects) == shifts
+          some(refusal) => is_earned(refusal, program, calls.is_recursive, shifts)
+            and faults.are_at_most(shifts, shifts_of(result.effects))
+        }
+      }) and (if fails refusal { is_earned(refusal, program, calls.is_recursive, shifts) })
     }
   }
 
   var effects = List.filled(program.routines.size, Effect {}), is_known = copy calls.is_recursive
+  var too_deep: Refusal? = none
   for index in calls.order {
     invariant every shifts: List<Int> {
       if are_shifts(shifts, program, calls.is_recursive) {
-        every other, effect in effects { not is_known[other] or effect.shift == shifts[other] }
+        match too_deep {
+          none => every other, effect in effects {
+            not is_known[other] or effect.shift == shifts[other]
+          }
+          some(refusal) => is_earned(refusal, program, calls.is_recursive, shifts)
+            and every other, effect in effects {
+              not is_known[other] or effect.shift >= shifts[other]
+            }
+        }
       }
     }
 
@@ -197,12 +265,34 @@ fn effects_of(program: Program, calls: CallGraph) -> List<Effect> {
       panic("a routine came before one of its callees")
     }
 
-    effects[index] = walk_body(program, index, effects).effect
+    walk = walk_body(program, index, effects)
+    too_deep = too_deep else past_limit(program, index, walk)
+
+    // Counting fewer masks than there are would blame an unmask that has one.
+    if too_deep is some(refusal) and walk.effect.shift > max_depth { fail refusal }
+    effects[index] = Effect { ..walk.effect, shift: max(walk.effect.shift, -max_depth) }
     is_known[index] = true
   }
 
   if is_known.has(false) { panic("a routine was left out of the order") }
-  effects
+  Estimate { effects, too_deep }
+}
+
+// The first recursive function that leaves a mask on.
+fn leaking_recursion(calls: CallGraph, walks: [Walk]) -> Size? {
+  claim match result {
+    some(index) =>
+      index < walks.size and calls.is_recursive.get(index) == true and walks[index].effect.shift > 0
+    none => every index, walk in walks {
+      if calls.is_recursive.get(index) == true { walk.effect.shift <= 0 }
+    }
+  }
+
+  for index, walk in walks {
+    if calls.is_recursive[index] and walk.effect.shift > 0 { return index }
+  }
+
+  none
 }
 
 fn check_recursion(program: Program, calls: CallGraph, effects: [Effect], walks: [Walk]) {
@@ -217,12 +307,11 @@ fn check_recursion(program: Program, calls: CallGraph, effects: [Effect], walks:
     is_earned(refusal, program, calls.is_recursive, shifts_of(effects))
   }
 
-  // These come first, since a mask that a recursion leaves on may be what matches an unmask.
-  for index, routine in program.routines {
-    if calls.is_recursive[index] and walks[index].effect.shift > 0 {
-      detail = "`{routine.name}` is recursive, so it has to unmask all that it masks"
-      fail Refusal { fault: :unbalanced_recursion, line: routine.line, detail }
-    }
+  // This comes first, since a mask that a recursion leaves on may be what matches an unmask.
+  if leaking_recursion(calls, walks) is some(index) {
+    routine = program.routines[index]
+    detail = "`{routine.name}` is recursive, so it has to unmask all that it masks"
+    fail Refusal { fault: :unbalanced_recursion, line: routine.line, detail }
   }
 
   for index, routine in program.routines {
@@ -253,8 +342,8 @@ spec fn are_entries(entries: [Entry?], program: Program, shifts: [Int]) -> Bool 
 // A recursion that loses one mask each time round may take a billion rounds to run out.
 const max_rounds = 32
 
-// Looks for a path that runs out of masks, in a program where a recursive function unmasks what its
-// caller masked. That's refused either way, so it's safe to give up.
+// Looks for a path that runs out of masks, in a program that's too deep, or where a recursive
+// function unmasks what its caller masked. Those are refused either way, so it's safe to give up.
 fn find_unmatched(
   program: Program,
   calls: CallGraph,
@@ -331,7 +420,17 @@ fn unmatched_line(program: Program, effects: [Effect], first: Size, entry: Entry
     statement = program.routines[routine].body.get(at) else panic("every unmask has a match")
     spec entered = depth - depth_at(program, shifts, routine, at)
     match statement.action {
-      :unmask if depth <= 0 => return statement.line
+      :unmask if depth <= 0 => {
+        proof faults.runs_out_at(
+          program,
+          shifts,
+          entry.start,
+          Site { routine, at },
+          faults.Entered { depth: entered },
+          statement.line,
+        )
+        return statement.line
+      }
       :call(callee) if depth < effects[callee].needs => {
         proof faults.enters_callee(
           program,

@@ -105,6 +105,18 @@ test "a stray unmask is refused with its line, however many paths lead to it" {
   expect refusal_of([doubling("f", "unmask", levels), caller]) == (:unmatched_unmask, 1)
 }
 
+test "an unmask that has a mask isn't blamed when a program is too deep" {
+  (masks, unmasks) = (doubling("m", "mask", 31), doubling("u", "unmask", 30))
+  leak = `handler h priority 1 { call r call u30 } function r { mask call r }`
+  expect refusal_of([unmasks, leak]) == (:nested_too_deeply, 31)
+  expect refusal_of([masks, unmasks, `handler h priority 1 { call m31 call u30 }`])
+    == (:nested_too_deeply, 31)
+
+  // Here only the unmasks pass the limit.
+  halves = `handler h priority 1 { call m29 call f } function f { call m29 call u30 }`
+  expect refusal_of([unmasks, doubling("m", "mask", 29), halves]) == (:nested_too_deeply, 31)
+}
+
 // A program that masks this many times on its second line, by calls that each double the last.
 fn masking(count: Int) -> List<Text> {
   var calls = "", lines: List<Text> = [`function f0 { mask }`]
