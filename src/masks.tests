@@ -79,6 +79,15 @@ test "a recursion that's slow to run out of masks is still refused with the unma
   expect refusal_of([handler, `function f {`, "unmask call f mask }"]) == (fault, 3)
 }
 
+test "a stray unmask at the far end of a long recursion is unmatched, whatever the source's order" {
+  var lines: List<Text> = [`function f0 { unmask call f1 }`]
+  for n in 1..100 { lines.push("function f{n} \{ call f{n - 1} call f{n + 1} }") }
+  lines.push(`function f100 { call f99 }`)
+  (functions, handler) = (lines.join("\n"), `handler h priority 1 { call f100 }`)
+  expect refusal_of([handler, functions]) == (:unmatched_unmask, 2)
+  expect refusal_of([functions, handler]) == (:unmatched_unmask, 1)
+}
+
 // Each function calls the one before it twice, so the last runs the statement 2^levels times.
 fn doubling(name: Str, statement: Str, levels: Int) -> Text {
   var lines: List<Text> = ["function {name}0 \{ {statement} }"]
