@@ -45,8 +45,9 @@ fn random_program(edit rng: random.Rng, may_recurse: Bool) -> List<Sketch> {
 }
 
 // A valid program with far more paths than could be run, and then one unmask is put in anywhere.
-fn large_program_with_a_stray_unmask(edit rng: random.Rng) -> List<Sketch> {
+fn large_program_with_a_stray_unmask(edit rng: random.Rng, may_recurse: Bool) -> List<Sketch> {
   size = 2 + rng.below(200)
+  last_recursive = if may_recurse { rng.below(size) } else { 0 }
   var sketches = List<Sketch>()
   for index in 0..size {
     var body = List<Op>()
@@ -54,6 +55,7 @@ fn large_program_with_a_stray_unmask(edit rng: random.Rng) -> List<Sketch> {
       if callee < size { body.push(:call(callee)) }
     }
 
+    if 1 < index <= last_recursive { body.push(:call(index - 1)) }
     rng.shuffle(edit body)
     if rng.below(40) == 0 { body = [Op.mask] + body + [Op.unmask] }
     sketches.push(Sketch { priority: if index == 0 { some(1) } else { none }, body })
@@ -355,9 +357,11 @@ test "the reports agree with running each handler, for any seed" (seed: Int, may
 }
 
 test "a large program with one stray unmask is refused where it runs out of masks" {
+  set_time_limit(120s)
+  may_recurse = each(false, true)
   var rng = random.new(1)
   for _ in 0..200 {
-    sketches = large_program_with_a_stray_unmask(edit rng)
+    sketches = large_program_with_a_stray_unmask(edit rng, may_recurse)
     _ = analysis.analyze(source_of(sketches)) catch refusal {
       expect faults_of(sketches).has((refusal.fault, refusal.line))
       continue
