@@ -4,7 +4,8 @@ import ./faults
 import ./program { Program }
 
 pub data CallGraph {
-  order: List<u32>,  // Every routine, after all of its callees that don't lead back to it.
+  // Each is one recursion's functions, or one other routine. Callees come before their callers.
+  components: graph.Components,
   is_recursive: List<Bool>,
   is_start: List<Bool>,  // Whether it's a handler, or a function that nothing calls.
 }
@@ -27,7 +28,7 @@ pub fn CallGraph.of(program: Program) -> CallGraph {
   components = calls.strongly_connected_components()
   is_recursive =
     List.filled_by(program.routines.size, index => calls.is_on_cycle(components, index))
-  CallGraph { order: components.order, is_recursive, is_start: starts_of(program) }
+  CallGraph { components, is_recursive, is_start: starts_of(program) }
 }
 
 fn starts_of(program: Program) -> List<Bool> {

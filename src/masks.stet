@@ -245,7 +245,7 @@ fn estimate_effects(program: Program, calls: CallGraph) -> Estimate {
 
   var effects = List.filled(program.routines.size, Effect {}), is_known = copy calls.is_recursive
   var too_deep: Refusal? = none
-  for index in calls.order {
+  for index in calls.components.order {
     invariant every shifts: List<Int> {
       if are_shifts(shifts, program, calls.is_recursive) {
         match too_deep {
@@ -339,9 +339,6 @@ spec fn are_entries(entries: [Entry?], program: Program, shifts: [Int]) -> Bool 
   }
 }
 
-// A recursion that loses one mask each time round may take a billion rounds to run out.
-const max_rounds = 32
-
 // Looks for a path that runs out of masks, in a program that's too deep, or where a recursive
 // function unmasks what its caller masked. Those are refused either way, so it's safe to give up.
 fn find_unmatched(
@@ -366,14 +363,62 @@ fn find_unmatched(
     if is_start { shallowest[start] = Entry { start, depth: 0 } }
   }
 
-  for _ in 0..max_rounds {
-    invariant are_entries(shallowest, program, shifts)
+  var last_round = List.filled(program.routines.size, 0)
+  for component in reverse 0..calls.components.count {
+    invariant shallowest.size == program.routines.size and are_entries(shallowest, program, shifts)
 
-    for index in reverse calls.order {
-      entry = shallowest[index] else continue
-      if entry.depth < walks[index].effect.needs {
-        return unmatched(program, effects, index, entry)
-      }
+    index = find_short_of_masks(
+      program,
+      calls,
+      effects,
+      walks,
+      component,
+      edit shallowest,
+      edit last_round,
+    ) else continue
+    entry = shallowest[index] else panic("a routine that's short of masks was entered")
+    return unmatched(program, effects, index, entry)
+  }
+
+  none
+}
+
+// A recursion that loses one mask each time round may take a billion rounds to run out.
+const max_rounds = 32
+
+data Turn { routine: Size, depth: Int }
+
+fn Turn.is_before(self, other: Turn) -> Bool { (@depth, @routine) < (other.depth, other.routine) }
+
+// Follows the calls that one component's routines make, until one of them is entered with fewer
+// masks than it needs. The shallowest goes first, so another round is only needed after a call
+// that's made with the caller's mask lifted.
+fn find_short_of_masks(
+  program: Program,
+  calls: CallGraph,
+  effects: [Effect],
+  walks: [Walk],
+  component: Size,
+  edit shallowest: List<Entry?>,
+  edit last_round: List<Int>,  // The last one in which each routine had a turn.
+) -> Size? {
+  spec shifts = shifts_of(effects)
+  proved require walks.size == program.routines.size and are_walks(walks, program, effects)
+  proved require shallowest.size == program.routines.size
+    and are_entries(shallowest, program, shifts)
+  claim shallowest.size == program.routines.size and are_entries(shallowest, program, shifts)
+
+  var next_round = calls.components.members(component)
+    .filter_map(routine => Turn { routine, depth: (try shallowest[routine]).depth })
+  for round in 1..=max_rounds {
+    if next_round.is_empty() { break }
+    var turns = Heap.of(replace(edit next_round, []), Turn.is_before)
+    while turns.pop(Turn.is_before) is some(turn) {
+      index = turn.routine
+      if last_round[index] == round { continue }
+      last_round[index] = round
+      entry = shallowest[index] else panic("a routine is entered before its turn")
+      if entry.depth < walks[index].effect.needs { return index }
 
       for at, statement in program.routines[index].body {
         :call(callee) = statement.action else continue
@@ -388,6 +433,13 @@ fn find_unmatched(
         depth = entry.depth + walks[index].depths[at]
         if shallowest[callee] is some(known) and known.depth <= depth { continue }
         shallowest[callee] = Entry { start: entry.start, depth }
+        if calls.components.labels[callee] != component { continue }
+        next = Turn { routine: callee, depth }
+        if last_round[callee] == round {
+          next_round.push(next)
+        } else {
+          turns.push(next, Turn.is_before)
+        }
       }
     }
   }

@@ -29,11 +29,24 @@ fn longest_chain() -> Text {
   source + " ".repeat(max_source_bytes - source.size)
 }
 
-// The slowest refusal: a recursion as large as is allowed, whose search takes every round.
+// A recursion as large as is allowed, whose search takes every round.
 fn largest_recursion() -> Text {
   start = "handler h priority 1 \{ {"mask ".repeat(100)} call f } function g \{ }"
     + "function f \{ unmask call f mask "
   start + "call g ".repeat((max_source_bytes - start.size - 1) / 7) + "}"
+}
+
+// The slowest refusal, which is the same but with every function in the recursion.
+fn widest_recursion() -> Text {
+  var source =
+    "handler h priority 1 \{ {"mask ".repeat(100)} call f } function f \{ unmask call f mask "
+  var callees = ""
+  for n in 0..110_000 {
+    source.add("call g{n} ")
+    callees.add("function g{n}\{call f}")
+  }
+
+  source + "}" + callees
 }
 
 // The code that the server refuses a program with, which only the response's body has.
@@ -106,8 +119,8 @@ fn main() {
   })
 
   if not submit(api, longest_chain()).passed { panic("an accepted report is still new") }
-  if refusal_code(api, largest_recursion()) != "unbalanced_recursion" {
-    panic("the refusal is wrong")
+  for source in [largest_recursion(), widest_recursion()] {
+    if refusal_code(api, source) != "unbalanced_recursion" { panic("the refusal is wrong") }
   }
 
   // On Windows, :term is a kill.
