@@ -22,8 +22,8 @@ In the build, submit the program. This one fails, because `log` is reported:
 
 ```sh
 curl -s "$URL/submissions?project=pump&commit=9f2c" --oauth2-bearer "$KEY" \
-  --data-binary @examples/pump.irq -o result.json &&
-  jq -e .passed result.json
+  --data-binary @examples/pump.irq > result.json &&
+  jq -en input.passed result.json  # With `input`, an empty reply fails too.
 ```
 
 See why, and then either fix the program or accept its reports as the project's baseline:
