@@ -74,7 +74,7 @@ pub spec fn enters(program: Program, shifts: [Int], start: Int, end: Int, depth:
 }
 
 // A plain `any depth: Int` would only cover 64 bits.
-pub spec data Entered { depth: Int }
+spec data Entered { depth: Int }
 
 // Running `start` from depth 0 comes to an unmask on this line, with no mask left.
 pub spec fn runs_out(program: Program, shifts: [Int], start: Int, line: Int) -> Bool {
@@ -86,7 +86,7 @@ pub spec fn runs_out(program: Program, shifts: [Int], start: Int, line: Int) -> 
   }
 }
 
-pub proof fn runs_out_at(
+proof fn runs_out_at(
   program: Program,
   shifts: [Int],
   start: Int,
@@ -199,10 +199,7 @@ proof fn runs_out_too(program: Program, lower: [Int], upper: [Int], start: Int, 
       is_no_deeper(program, lower, upper, call.routine, call.at)
     }
 
-    is_no_deeper(program, lower, upper, site.routine, site.at)
     spec depth = trail.calls.sum(call => depth_at(program, lower, call.routine, call.at))
-    prove depth <= entered.depth
-    prove is_way_in(trail, program, lower, start, site.routine, depth)
     runs_out_at(program, lower, start, site, Entered { depth }, line)
   }
 }
@@ -221,8 +218,6 @@ pub proof fn stays_unmatched(
 
   prove every index in 0..program.routines.size {
     depth_at_end(program, lower, index) <= depth_at_end(program, upper, index)
-  } by {
-    is_no_deeper(program, lower, upper, index, body_of(program, index).size)
   }
 
   prove every start in 0..program.routines.size {

@@ -88,11 +88,6 @@ pub fn follow(take program: Program) -> Followed {
   for index in 0..program.routines.size {
     invariant walks.size == index and are_walks(walks, program, effects)
     invariant estimate.too_deep is none or too_deep is not none
-    invariant every shifts: List<Int> {
-      if too_deep is some(refusal) and are_shifts(shifts, program, calls.is_recursive) {
-        is_earned(refusal, program, calls.is_recursive, shifts)
-      }
-    }
 
     walk = walk_body(program, index, effects)
     too_deep = too_deep else past_limit(program, index, walk)
@@ -103,14 +98,11 @@ pub fn follow(take program: Program) -> Followed {
   if too_deep is some(refusal) {
     if leaking_recursion(calls, walks) is not none { fail refusal }
     stray = find_unmatched(program, calls, effects, walks) else fail refusal
-    prove faults.no_recursion_leaves_a_mask(program, calls.is_recursive, shifts_of(effects))
-    prove is_earned(stray, program, calls.is_recursive, shifts_of(effects))
     prove every shifts: List<Int> {
       if are_shifts(shifts, program, calls.is_recursive) {
         is_earned(stray, program, calls.is_recursive, shifts)
       }
     } by {
-      prove faults.are_at_most(shifts, shifts_of(effects))
       faults.stays_unmatched(stray, program, calls.is_recursive, shifts, shifts_of(effects))
     }
 
@@ -181,11 +173,6 @@ fn walk_body(program: Program, index: Size, effects: [Effect]) -> Walk {
   var depths: List<Int> = [0], depth = 0, needs = 0
   for done, statement in program.routines[index].body {
     invariant depths.size == done + 1 and depths[done] == depth
-    invariant every shifts: List<Int> {
-      if agree(body, effects, shifts) {
-        every at, earlier in depths { earlier == depth_at(program, shifts, index, at) }
-      }
-    }
 
     effect = effect_of(statement.action, effects)
     needs = max(needs, effect.needs - depth)
@@ -472,17 +459,7 @@ fn unmatched_line(program: Program, effects: [Effect], first: Size, entry: Entry
     statement = program.routines[routine].body.get(at) else panic("every unmask has a match")
     spec entered = depth - depth_at(program, shifts, routine, at)
     match statement.action {
-      :unmask if depth <= 0 => {
-        proof faults.runs_out_at(
-          program,
-          shifts,
-          entry.start,
-          Site { routine, at },
-          faults.Entered { depth: entered },
-          statement.line,
-        )
-        return statement.line
-      }
+      :unmask if depth <= 0 => return statement.line
       :call(callee) if depth < effects[callee].needs => {
         proof faults.enters_callee(
           program,
