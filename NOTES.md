@@ -16,6 +16,14 @@
   if the baseline has none for a function of that name.
 - **New since when?** Since the project's baseline, which is a submission that someone chose. It
   isn't the previous submission, or running a failed build again would make it pass.
+- **Should a build script's key be able to accept reports?** It can, so that a script can move the
+  baseline after each passing build. So anyone who can edit the script can make a failing build pass,
+  and can delete past submissions.
+- **Should a helper that nothing calls be refused for its unmask?** It is, so a program that keeps an
+  unused `unlock` is refused, though no handler can reach it.
+- **Should masks be allowed to nest to any depth?** A mask that's never unmasked counts once for each
+  path to it, so one in a program of 1,000 functions can pass the limit below. The spec doesn't forbid
+  that program, but it's refused as `nested_too_deeply`, at the line of a call.
 - **Which priority is higher?** The larger number. Some chips count the other way.
 
 ## What must always hold
@@ -41,8 +49,9 @@
   inside the function.
 - A recursive call is taken to return, so what follows it is reached.
 - A recursive function that unmasks its caller's mask is refused at that unmask's line, as
-  `unbalanced_recursion`. If a path really runs out of masks, within about 32 times round the
-  recursion, the refusal is `unmatched_unmask` instead, at the line where it does.
+  `unbalanced_recursion`. If a path runs out of masks on its way in, the refusal is
+  `unmatched_unmask` instead, at the line where it does. That search gives up once a recursion has
+  made about 32 calls on the path with its caller's mask lifted.
 - A refusal names one fault, even if the program has several.
 - Masks may nest up to 1,000,000,000 deep, counted from the start of any one body, and so may
   unmasks. If it's only unmasks that pass that limit, and a path runs out of masks, the refusal is

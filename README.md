@@ -106,9 +106,9 @@ codes are `bad_syntax`, `duplicate_name`, `unknown_function`, `call_to_handler`,
 - If a program is accepted, no path from a handler comes to an unmask with no mask to match.
 - A program is only refused for a fault that it has, on the line that's named. `unmatched_unmask`
   names an unmask that a real path reaches with no mask left, from a handler or from a function that
-  nothing calls. A call of a recursive function counts as leaving the mask as it was. Which
-  functions are recursive is only tested, and so is the refusal of a program that nests masks beyond
-  64 bits.
+  nothing calls. A call of a recursive function counts as leaving the mask as it was.
+- Breaking the rule on recursion, or the limit on depth in NOTES.md, counts as a fault. So the proof
+  doesn't say that an unmatched unmask is the fault that's named.
 
 **Verdicts,** for every route that changes the store:
 
@@ -126,7 +126,7 @@ codes are `bad_syntax`, `duplicate_name`, `unknown_function`, `call_to_handler`,
 - A change touches only its member's rows, and a saved row can only be opened for its owner.
 - Looking up a submission, its source or a baseline, and comparing with a baseline, give the same
   answer or refusal whatever other members have saved. This leaves out the list of submissions, the
-  quotas and timing. An id starts with a counter, so it shows roughly how busy the server has been.
+  quotas and timing. An id shows when it was made.
 
 The proofs trust Stet's store. They're about calls that return, so they don't rule out a panic or a
 request that runs out of time, either of which gets an error and no verdict.
@@ -142,12 +142,17 @@ request that runs out of time, either of which gets an error and no verdict.
 ### Only tested
 
 - Parsing and its refusals, and that the analysis of a valid program ends without a panic.
-- Which fault is named if there are several, and that a recursion which really runs out of masks gets
-  `unmatched_unmask`.
-- That each route accepts a valid request, and sends what the proved functions return for it.
+- Which fault is named if there are several. That includes naming the first unmask on a path to run
+  out of masks, and naming it in a recursion or in a program that's too deep.
+- That an unmatched unmask is refused in a function that nothing calls.
+- Which functions are recursive, and the refusal of a program whose masks or unmasks add up to more
+  than 64 bits can count.
+- That each route accepts a valid request, passes it on unchanged, and sends what the proved functions
+  return for it.
 - The size of a page, the list of submissions, accounts, keys, compression, and surviving a crash.
 
 The pages and refusals of 20,000 random programs, half of which may be recursive, are compared with
-a model that runs each handler. Random sequences of requests are compared with a model of the
-baselines, and other tests check that no reply to one member depends on what another has submitted or
-accepted. A script runs 4 MiB programs through the built server.
+a model that runs each handler, and so are the refusals of 400 large ones with a stray unmask. Random
+sequences of requests are compared with a model of the baselines, and other tests check that no reply
+to one member depends on what another has submitted or accepted. One script runs 4 MiB programs
+through the built server, and another tries the build step above on replies that aren't a verdict.
