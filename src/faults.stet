@@ -8,6 +8,7 @@ pub spec fn change(action: Action, shifts: [Int]) -> Int {
   match action {
     :mask => 1
     :unmask => -1
+    :access(_) => 0
     :call(callee) => shifts.get(callee) else 0
   }
 }

@@ -38,13 +38,14 @@ pub spec fn shift_of(action: Action, effects: [Effect]) -> Int {
   match action {
     :mask => 1
     :unmask => -1
+    :access(_) => 0
     :call(callee) => effects.get(callee)?.shift else 0
   }
 }
 
 pub spec fn needs_of(action: Action, effects: [Effect]) -> Int {
   match action {
-    :mask => 0
+    :mask | :access(_) => 0
     :unmask => 1
     :call(callee) => effects.get(callee)?.needs else 0
   }
@@ -128,6 +129,7 @@ fn effect_of(action: Action, effects: [Effect]) -> Effect {
   match action {
     :mask => Effect { shift: 1 }
     :unmask => Effect { needs: 1, shift: -1 }
+    :access(_) => Effect {}
     :call(callee) => effects[callee]
   }
 }

@@ -1,14 +1,17 @@
 // Reads a program's source. README.md describes the language.
 import scan
-import ./program { Action, Fault, Program, Refusal, Routine, Statement }
+import ./program { Access, Action, Fault, Kind, Program, Refusal, Routine, Statement }
 
 const word_bytes = ascii_set_where(c => c.is_letter() or c.is_digit() or c == '_')
+
+// These can't be names. `variable`, `read` and `write` can, since older programs use them as names.
 const keywords: List<Text> = ["handler", "function", "priority", "call", "mask", "unmask"]
 
-// A routine whose calls still go by name, since a function may be defined after it's called.
-data Draft { name: Str, line: Int, priority: Int?, body: List<DraftStatement> }
+// A definition whose statements still go by name, since a name may be defined after it's used.
+data Draft { name: Str, line: Int, sort: Sort, body: List<DraftStatement> }
+type Sort = handler(Int) | function | variable
 data DraftStatement { line: Int, action: DraftAction }
-type DraftAction = call(Str) | mask | unmask
+type DraftAction = call(Str) | mask | unmask | access(Kind, Str)
 
 // A baseline knows a function only by its name, so accepting one mustn't accept another.
 pub spec fn has_distinct_names(program: Program) -> Bool {
@@ -23,10 +26,10 @@ pub fn parse(source: Str) -> Program {
   // A lone CR has to end a comment too, or the code after it would silently go unchecked.
   text = source.trim_prefix("\u{feff}").replace("\r\n", "\n").replace("\r", "\n")
   var parser = Parser(text), drafts = List<Draft>()
-  while parser.scanner.skip_to_token() is not none { drafts.push(parser.routine()) }
+  while parser.scanner.skip_to_token() is not none { drafts.push(parser.definition()) }
 
   // Otherwise a script that uploaded an empty file by mistake would pass.
-  if drafts.all(draft => draft.priority is none) {
+  if drafts.all(draft => draft.sort is not :handler(_)) {
     fail Refusal { fault: :no_handler, line: 1, detail: "the program has no handler" }
   }
 
@@ -49,13 +52,14 @@ fn expected(what: Str, line: Int) -> Refusal {
   Refusal { fault: :bad_syntax, line, detail: "expected {what}" }
 }
 
-fn Parser.routine(edit self) -> Draft {
+fn Parser.definition(edit self) -> Draft {
   line = @next_line()
-  keyword = @scanner.eat_word(word_bytes)
-  if keyword is not "handler" | "function" { fail expected("`handler` or `function`", line) }
-  name = @name()
-  priority = if keyword == "handler" { some(@priority()) } else { none }
-  Draft { name, line, priority, body: @body() }
+  match @scanner.eat_word(word_bytes) {
+    "handler" => Draft { name: @name(), line, sort: :handler(@priority()), body: @body() }
+    "function" => Draft { name: @name(), line, sort: :function, body: @body() }
+    "variable" => Draft { name: @name(), line, sort: :variable, body: [] }
+    else => fail expected("`handler`, `function` or `variable`", line)
+  }
 }
 
 fn Parser.name(edit self) -> Str {
@@ -91,53 +95,84 @@ fn Parser.statement(edit self) -> DraftStatement {
     "call" => :call(@name())
     "mask" => :mask
     "unmask" => :unmask
-    else => fail expected("`call`, `mask`, `unmask` or `}`", line)
+    "read" => :access(:read, @name())
+    "write" => :access(:write, @name())
+    else => fail expected("`call`, `mask`, `unmask`, `read`, `write` or `}`", line)
   }
 
   DraftStatement { line, action }
 }
 
+// `index` is a variable's place among the variables, or a routine's among the routines.
+data Defined { line: Int, sort: Sort, index: Size }
+
 fn resolve(drafts: [Draft]) -> Program {
   claim if succeeds { has_distinct_names(result) }
 
-  var indexes = Map<Str, Size>()
-  for index, Draft { name, line, .. } in drafts {
-    invariant every done in 0..index { indexes.get(drafts[done].name) == done }
-
-    if indexes.get(name) is some(first) {
-      detail = "`{name}` is already defined on line {drafts[first].line}"
+  var names = Map<Str, Defined>(), routine_count: Size = 0, variables = List<Text>()
+  for Draft { name, line, sort, .. } in drafts {
+    if names.get(name) is some(first) {
+      detail = "`{name}` is already defined on line {first.line}"
       fail Refusal { fault: :duplicate_name, line, detail }
     }
 
-    indexes[name] = index
+    if sort is :variable {
+      names[name] = Defined { line, sort, index: variables.size }
+      variables.push(name)
+    } else {
+      names[name] = Defined { line, sort, index: routine_count }
+      routine_count += 1
+    }
   }
 
-  routines = drafts.map(draft => Routine {
-    name: draft.name,
-    line: draft.line,
-    priority: draft.priority,
-    body: draft.body.map(statement => resolve_statement(statement, drafts, indexes)),
-  })
+  var routines = List<Routine>()
+  for Draft { name, line, sort, body } in drafts {
+    priority = match sort {
+      :handler(number) => some(number)
+      :function => none
+      :variable => continue
+    }
 
-  Program { routines }
+    routines.push(Routine {
+      name,
+      line,
+      priority,
+      body: body.map(it => resolve_statement(it, names)),
+    })
+  }
+
+  Program { routines, variables }
 }
 
-fn resolve_statement(draft: DraftStatement, drafts: [Draft], indexes: Map<Str, Size>) -> Statement {
+fn resolve_statement(draft: DraftStatement, names: Map<Str, Defined>) -> Statement {
   line = draft.line
   action: Action = match draft.action {
     :mask => :mask
     :unmask => :unmask
-    :call(name) => {
-      callee = indexes.get(name)
-        else fail Refusal { fault: :unknown_function, line, detail: "`{name}` isn't defined" }
-      if drafts[callee].priority is not none {
-        detail = "`{name}` is a handler, and only a function can be called"
-        fail Refusal { fault: :call_to_handler, line, detail }
-      }
-
-      :call(callee)
-    }
+    :call(name) => :call(function_named(name, line, names))
+    :access(kind, name) => :access(Access { variable: variable_named(name, line, names), kind })
   }
 
   Statement { line, action }
+}
+
+fn function_named(name: Str, line: Int, names: Map<Str, Defined>) -> Size {
+  defined = names.get(name)
+    else fail Refusal { fault: :unknown_function, line, detail: "`{name}` isn't defined" }
+  match defined.sort {
+    :function => defined.index
+    :handler(_) => {
+      detail = "`{name}` is a handler, and only a function can be called"
+      fail Refusal { fault: :call_to_handler, line, detail }
+    }
+    :variable => {
+      detail = "`{name}` is a variable, and only a function can be called"
+      fail Refusal { fault: :unknown_function, line, detail }
+    }
+  }
+}
+
+fn variable_named(name: Str, line: Int, names: Map<Str, Defined>) -> Size {
+  if names.get(name) is some(defined) and defined.sort is :variable { return defined.index }
+  fail Refusal { fault: :unknown_variable, line, detail: "`{name}` isn't a variable" }
 }

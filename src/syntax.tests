@@ -49,6 +49,13 @@ test "bad syntax is refused with its line" {
     `function f { call unmask }`,
     `function f { masks }`,
     `function f { mask; }`,
+    "variable",
+    "variable mask",
+    `variable x { }`,
+    "read h",
+    `function f { variable x }`,
+    `function f { read }`,
+    `function f { write mask }`,
     `handler g { }`,
     `handler g priority { }`,
     `handler g priority -1 { }`,
@@ -66,12 +73,54 @@ expect refusal_of(`function h { }`) == (:duplicate_name, 2)
 expect refusal_of("function f \{\ncall F }") == (:unknown_function, 3)
 expect refusal_of(`function f { call h }`) == (:call_to_handler, 2)
 
+test "only a variable can be read or written, and it can't be called" {
+  access = "{each("read", "write")} {each("h", "f", "X")}"
+  expect refusal_of("variable x function f \{\n{access} }") == (:unknown_variable, 3)
+  expect refusal_of("variable x function f \{\ncall x }") == (:unknown_function, 3)
+}
+
+test "variables share their names with routines, and the later definition is refused" {
+  (first, second) = each(
+    ("variable x", "variable x"),
+    ("variable x", `function x { }`),
+    ("variable x", `handler x priority 1 { }`),
+    (`function x { }`, "variable x"),
+    ("", "variable h"),
+  )
+
+  expect refusal_of("{first}\n{second}") == (:duplicate_name, 3)
+}
+
+test "the words for variables are still valid names" {
+  program =
+    parse(`variable write handler variable priority 1 { call read } function read { write write }`)
+  expect program.variables == ["write"]
+  expect program.routines.map(routine => (routine.name, routine.body[0].action))
+    == [("variable", :call(1)), ("read", :access(Access { variable: 0, kind: :write }))]
+}
+
 test "a program needs a handler" {
-  expect parse(each("", "# nothing", `function f { }`)) fails Refusal { fault: :no_handler, .. }
+  expect parse(each("", "# nothing", `function f { }`, "variable x")) fails Refusal {
+    fault: :no_handler,
+    ..,
+  }
 }
 
 test "any text is read, or refused with one of its lines" (picks: List<u8>, tail: Text) {
-  pieces = [`handler h priority 1 {`, `function f {`, "call", "f", "mask", "unmask", "}", "\n", "#"]
+  pieces = [
+    `handler h priority 1 {`,
+    `function f {`,
+    "call",
+    "f",
+    "mask",
+    "unmask",
+    "}",
+    "\n",
+    "#",
+    "variable",
+    "read",
+    "write",
+  ]
   source = picks.map(pick => pieces[pick % pieces.size]).join(" ") + tail
   _ = parse(source) catch e {
     expect 1 <= e.line <= source.count("\n") + source.count("\r") + 1
@@ -102,8 +151,13 @@ fn Writer.write(edit self, word: Str) -> Int {
 test "a valid program is read back as it was written, however it's laid out" (seed: Int) {
   // These are near misses of the keywords and of each other. The first two are handlers.
   names = ["handler_", "Mask", "masks", "call1", "_", "f", "F", "unmask_all"]
+  variables: List<Text> = ["read", "write", "variable", "reads"]
   var writer = Writer { rng: random.new(seed) }, routines = List<Routine>()
   for index, name in names {
+    if index % 2 == 0 {
+      _ = (writer.write("variable"), writer.write(variables[index / 2]))
+    }
+
     priority = if index < 2 { some(writer.rng.below(1 << 40)) } else { none }
     line = writer.write(if priority is none { "function" } else { "handler" })
     _ = writer.write(name)
@@ -112,9 +166,15 @@ test "a valid program is read back as it was written, however it's laid out" (se
 
     var body = List<Statement>()
     for _ in 0..writer.rng.below(5) {
-      body.push(match writer.rng.below(names.size) {
+      body.push(match writer.rng.below(names.size + 2) {
         0 => Statement { line: writer.write("mask"), action: :mask }
         1 => Statement { line: writer.write("unmask"), action: :unmask }
+        8 | 9 => {
+          access = Access { variable: writer.rng.below(4), kind: Kind.all[writer.rng.below(2)] }
+          access_line = writer.write(access.kind.name)
+          _ = writer.write(variables[access.variable])
+          Statement { line: access_line, action: :access(access) }
+        }
         callee => {
           call_line = writer.write("call")
           _ = writer.write(names[callee])
@@ -127,5 +187,5 @@ test "a valid program is read back as it was written, however it's laid out" (se
     routines.push(Routine { name, line, priority, body })
   }
 
-  expect parse(writer.source).routines == routines
+  expect parse(writer.source) == Program { routines, variables }
 }
