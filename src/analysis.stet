@@ -4,7 +4,11 @@ import ./masks { Followed }
 import ./reach { priority_of, Reach }
 import ./syntax
 
-pub type Analysis { pub readonly followed: Followed, preempted: Reach, preempting: Reach }
+pub type Analysis {
+  pub readonly followed: Followed,
+  pub readonly preempted: Reach,
+  pub readonly preempting: Reach,
+}
   claim reach.is_sound(@preempted.visits, @followed, :preempted)
   claim reach.is_sound(@preempting.visits, @followed, :preempting)
   claim reach.is_complete(@preempted.visits, @followed, :preempted)
