@@ -1,16 +1,20 @@
 // Compares what a build script reads with a slow model that just runs each handler, on random
 // programs. The model shares no code with the analysis, and each statement has a line of its own.
+import format { Flat }
 import json
 import random
 import ./analysis
-import ./program { Fault }
+import ./program { Fault, Kind }
+import ./race_reports { AccessWitness }
+import ./races { Races }
 import ./reports { Report, Step, Witness }
 
-type Op = call(Int) | mask | unmask
+type Op = call(Int) | mask | unmask | access(Kind, Int)
 data Sketch { priority: Int?, body: List<Op> }
 
 const handler_count = 3
 const routine_count = 8
+const variable_count = 2
 
 fn indexes_of(sketches: [Sketch]) -> List<Int> { List.filled_by(sketches.size, index => index) }
 
@@ -42,6 +46,17 @@ fn random_program(edit rng: random.Rng, may_recurse: Bool) -> List<Sketch> {
   }
 
   shuffled(edit rng, sketches)
+}
+
+// The same program, with reads and writes put in anywhere.
+fn with_accesses(edit rng: random.Rng, take sketches: List<Sketch>) -> List<Sketch> {
+  for _ in 0..rng.below(32) {
+    edit body = sketches[rng.below(sketches.size)].body
+    access = Op.access(Kind.all[rng.below(2)], rng.below(variable_count))
+    body.insert(rng.below(body.size + 1), access)
+  }
+
+  sketches
 }
 
 // A valid program with far more paths than could be run, and then one unmask is put in anywhere.
@@ -93,12 +108,14 @@ fn source_of(sketches: [Sketch]) -> Text {
         :call(callee) => "call r{callee}"
         :mask => "mask"
         :unmask => "unmask"
+        :access(kind, variable) => "{kind.name} v{variable}"
       })
     }
 
     lines.push("}")
   }
 
+  for variable in 0..variable_count { lines.push("variable v{variable}") }
   lines.join("\n")
 }
 
@@ -112,10 +129,21 @@ type Run {
   stack: List<Int> = [],
   calls: List<Step> = [],
   entries: List<Entry> = [],
+  touches: List<Touch> = [],
   unmatched_line: Int? = none,
 }
 
 data Entry { function: Int, calls: List<Step>, is_unmasked: Bool }
+
+// One run of an access.
+data Touch {
+  routine: Int,
+  line: Int,
+  kind: Kind,
+  variable: Int,
+  calls: List<Step>,
+  is_unmasked: Bool,
+}
 
 // A recursion stops when it comes back to a function that's already running.
 fn Run.execute(edit self, sketches: [Sketch], routine: Int) {
@@ -128,6 +156,14 @@ fn Run.execute(edit self, sketches: [Sketch], routine: Int) {
         if @depth == 0 and @unmatched_line is none { @unmatched_line = line }
         @depth -= 1
       }
+      :access(kind, variable) => @touches.push(Touch {
+        routine,
+        line,
+        kind,
+        variable,
+        calls: @calls,
+        is_unmasked: @depth == 0,
+      })
       :call(callee) if @stack.has(callee) => {}
       :call(callee) => {
         @calls.push(Step { call: "r{callee}", line })
@@ -191,6 +227,72 @@ fn expected_reports(sketches: [Sketch]) -> List<Expected> {
   expected
 }
 
+// Every way that a handler comes to an access, with the handlers in the order of the source.
+data Reached { touch: Touch, witness: Witness }
+
+fn reached_in(sketches: [Sketch]) -> List<Reached> {
+  var reached = List<Reached>()
+  for index, sketch in sketches {
+    priority = sketch.priority else continue
+    for touch in run(sketches, index).touches {
+      reached.push(Reached {
+        touch,
+        witness: Witness { handler: "r{index}", priority, path: touch.calls },
+      })
+    }
+  }
+
+  reached
+}
+
+fn conflicts(one: Touch, other: Touch) -> Bool {
+  one.variable == other.variable and (one.kind is :write or other.kind is :write)
+}
+
+// The sides that a race may give: the first access that's reached by the first handler of this
+// priority, by any of the shortest paths.
+fn best_sides(ways: [Reached], priority: Int?) -> List<AccessWitness> {
+  handler = ways.first_where(it => it.witness.priority == priority)?.witness.handler
+  own = ways.filter(it => it.witness.handler == handler)
+  first = own.min_by(it => it.touch.line)?.touch else panic("the handler reaches an access")
+  witnesses = own.filter(it => it.touch.line == first.line).map(it => it.witness)
+  best_of(witnesses, priority).map(witness => AccessWitness {
+    witness: Flat(witness),
+    inside: "r{first.routine}",
+    access: first.kind,
+    line: first.line,
+  })
+}
+
+data ExpectedRace {
+  variable: Text,
+  preempted: List<AccessWitness>,
+  preempting: List<AccessWitness>,
+}
+
+fn expected_races(sketches: [Sketch]) -> List<ExpectedRace> {
+  reached = reached_in(sketches)
+  var expected = List<ExpectedRace>(), listed = List<(Int, Int, Kind)>()
+  for line in 1..line_of(sketches, sketches.size) {
+    lows = reached.filter(it => it.touch.line == line and it.touch.is_unmasked)
+    touch = lows.first()?.touch else continue
+    highs = reached.filter(it => conflicts(it.touch, touch))
+    if not lows.any(low => highs.any(high => low.witness.priority < high.witness.priority)) {
+      continue
+    }
+
+    if listed.has((touch.variable, touch.routine, touch.kind)) { continue }
+    listed.push((touch.variable, touch.routine, touch.kind))
+    expected.push(ExpectedRace {
+      variable: "v{touch.variable}",
+      preempted: best_sides(lows, lows.map(it => it.witness.priority).min()),
+      preempting: best_sides(highs, highs.map(it => it.witness.priority).max()),
+    })
+  }
+
+  expected
+}
+
 // The handlers, and the functions that nothing calls.
 fn starts_of(sketches: [Sketch]) -> List<Int> {
   indexes_of(sketches).filter(index => not sketches.any(sketch => sketch.body.has(:call(index))))
@@ -242,6 +344,7 @@ fn Exploration.execute(edit self, sketches: [Sketch], routine: Int, start_depth:
         @unmatched_lines.push(line_of(sketches, routine) + 1 + at)
         return none
       }
+      :access(_, _) => {}
       :call(callee) if not @recursive.has(callee) => depth = try @enter(sketches, callee, depth)
       :call(callee) => if depth <= deepest { _ = @enter(sketches, callee, depth) }
     }
@@ -369,4 +472,65 @@ test "a large program with one stray unmask is refused where it runs out of mask
 
     panic("the program was accepted")
   }
+}
+
+fn read_race_pages(
+  found: Races,
+  new: Set<Size>,
+  only_new: Bool,
+  max_bytes: Size,
+) -> List<race_reports.RaceReport> {
+  var all = List<race_reports.RaceReport>(), next: Int? = 0
+  while next is some(from) {
+    sent = race_reports.page(found, new, reports.Wanted { from, only_new }, max_bytes)
+    page = json.decode<race_reports.Page>(json.encode(sent))
+    all.append(page.races)
+    next = page.next
+  }
+
+  all
+}
+
+// Returns the number of races in a random program, or none if it was refused.
+fn compare_races(edit rng: random.Rng, may_recurse: Bool) -> Int? {
+  plain = random_program(edit rng, may_recurse)
+  sketches = with_accesses(edit rng, plain)
+
+  // Accesses change nothing about the reports and the refusals.
+  _ = try compare(edit rng, sketches)
+
+  (found, expected) = (Races.of(analysis.analyze(source_of(sketches))), expected_races(sketches))
+  var new = Set<Size>()
+  for index in 0..expected.size {
+    if rng.below(2) == 0 { new.add(index) }
+  }
+
+  max_bytes = rng.below(900)
+  sent = read_race_pages(found, new, only_new: false, max_bytes)
+  expect sent.map(race => race.variable) == expected.map(race => race.variable)
+  for at, race in sent {
+    expect race.is_new == new.has(at)
+    expect expected[at].preempted.has(race.preempted)
+    expect expected[at].preempting.has(race.preempting)
+  }
+
+  expect read_race_pages(found, new, only_new: true, max_bytes) == sent.filter(race => race.is_new)
+  sent.size
+}
+
+test "the races agree with running each handler" {
+  set_time_limit(120s)
+  may_recurse = each(false, true)
+  var rng = random.new(1), outcomes = List<Int?>()
+  for _ in 0..5_000 { outcomes.push(compare_races(edit rng, may_recurse)) }
+
+  // The programs aren't all of one kind.
+  expect outcomes.count(it => it == 0) > 300
+  expect outcomes.count(it => it is some(count) and count > 2) > 300
+}
+
+// `stet test --for` tries other programs with this.
+test "the races agree with running each handler, for any seed" (seed: Int, may_recurse: Bool) {
+  var rng = random.new(seed)
+  _ = compare_races(edit rng, may_recurse)
 }

@@ -24,7 +24,7 @@ pub data Report is Json {
 pub data Page { reports: List<Report>, next: Int? }
 pub Page is Json { writes_null = true }
 
-// `from` is the index of the routine to start at.
+// `from` is the index of the routine to start at, or of the race.
 pub data Wanted is http.Query { from: Size = 0, only_new: Bool = false }
 
 // The witness gives the path's handler and priority, and for each call its line and what it enters.
@@ -192,7 +192,7 @@ fn report_of(found: Analysis, new: Set<Text>, function: Size) -> Report {
   }
 }
 
-fn witness(followed: Followed, path: Path) -> Witness {
+pub fn witness(followed: Followed, path: Path) -> Witness {
   claim every end: Size {
     if call_paths.leads_to(followed, path.handler, path.calls, end) {
       shows(result, followed, path, end)
@@ -211,4 +211,6 @@ fn witness(followed: Followed, path: Path) -> Witness {
 }
 
 // About how long its JSON is.
-fn Witness.rough_bytes(self) -> Int { 70 + @handler.size + @path.sum(step => 25 + step.call.size) }
+pub fn Witness.rough_bytes(self) -> Int {
+  70 + @handler.size + @path.sum(step => 25 + step.call.size)
+}
