@@ -1,6 +1,8 @@
 // Decides which functions are reported.
 import ./call_paths { depth_after, leads_to, Path, priority }
 import ./masks { Followed }
+import ./race_names { RaceNames }
+import ./races { Races }
 import ./reach { priority_of, Reach }
 import ./syntax
 
@@ -43,9 +45,13 @@ pub fn analyze(source: [u8]) -> Analysis {
   Analysis(masks.follow(syntax.parse(source.utf8_lossy())))
 }
 
-// A source, and the functions that it reports. The claim carries that into the change that saves
-// them.
-pub type Findings { pub readonly source: List<u8>, pub readonly reported: List<Text> }
+// A source, the functions that it reports and its races. The claims carry that into the change that
+// saves them.
+pub type Findings {
+  pub readonly source: List<u8>,
+  pub readonly reported: List<Text>,
+  pub readonly races: RaceNames,
+}
   claim reports_just(@source, @reported)
 
 pub spec fn reports_just(source: [u8], names: [Text]) -> Bool {
@@ -62,7 +68,8 @@ fn names_reported_in(source: [u8]) -> List<Text>? {
 pub fn Findings.of(source: [u8]) -> Findings {
   claim if succeeds { result.source == source }
 
-  Findings { source, reported: analyze(source).reported_names() }
+  found = analyze(source)
+  Findings { source, reported: found.reported_names(), races: RaceNames.of(Races.of(found)) }
 }
 
 fn Analysis.new(take followed: Followed) -> Analysis {

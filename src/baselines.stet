@@ -1,11 +1,12 @@
-// A project's baseline is the submission whose reports have been accepted. Submitting never moves
-// it, so a build that failed fails again when it's rerun.
+// A project's baseline is the submission whose reports and races have been accepted. Submitting
+// never moves it, so a build that failed fails again when it's rerun.
 import error
 import json { Json }
 import server/http { Request, Response, SignedIn }
 import server/private_rows { Private }
 import server/verbs { Verbs }
 import ./access { Viewer }
+import ./race_names { RaceNames }
 import ./state { Baseline, database, ProjectName, State }
 import ./verdicts
 
@@ -15,17 +16,31 @@ pub fn add_routes(edit router: http.Router<Text>) {
   router.write("DELETE /baselines/:project", clear)
 }
 
-// `baseline` is the submission that was compared with, and `new` has the functions that it didn't
-// report.
-pub data Comparison { baseline: Text?, new: List<Text> }
+// `baseline` is the submission that was compared with, `new` has the functions that it didn't
+// report, and `new_races` has the indexes of the races that it didn't have.
+pub data Comparison { baseline: Text?, new: List<Text>, new_races: List<Size> }
 
-pub fn compare(state: State, viewer: Viewer, project: Str, reported: [Text]) -> Comparison {
+pub fn compare(
+  state: State,
+  viewer: Viewer,
+  project: Str,
+  reported: [Text],
+  races: RaceNames,
+) -> Comparison {
   claim if succeeds and result.baseline is none { result.new == verdicts.new_names(reported, []) }
 
-  baseline = access.baseline(state, viewer, project)
-    else return Comparison { baseline: none, new: reported }
-  accepted = access.contents(state, viewer, baseline.submission).reported
-  Comparison { baseline: baseline.submission, new: not_accepted(reported, accepted) }
+  baseline = access.baseline(state, viewer, project) else return Comparison {
+    baseline: none,
+    new: reported,
+    new_races: races.new_since(RaceNames {}),
+  }
+
+  accepted = access.contents(state, viewer, baseline.submission)
+  Comparison {
+    baseline: baseline.submission,
+    new: not_accepted(reported, accepted.reported),
+    new_races: races.new_since(accepted.races),
+  }
 }
 
 fn not_accepted(reported: [Text], accepted: [Text]) -> List<Text> {

@@ -166,6 +166,57 @@ test "a build with a new report keeps failing until it's accepted" {
   })
 }
 
+// A program with one race and no reports, unless the bodies are changed.
+fn counter(timer: Str = "call tick", uart: Str = "read count") -> Text {
+  """
+    variable count
+    handler timer priority 1 \{ {timer} }
+    handler uart priority 2 \{ {uart} }
+    function tick \{ write count }
+    """
+}
+
+fn race_counts(submission: Reply) -> (Int, Int) {
+  (submission.int_at("race_count"), submission.int_at("new_race_count"))
+}
+
+test "a build with a new race keeps failing until it's fixed or accepted" {
+  with_server(() => {
+    ann = sign_up("ann")
+    first = submit(ann, counter())
+    expect first.int_at("report_count") == 0 and race_counts(first) == (1, 1) and not passed(first)
+    expect not passed(submit(ann, counter()))
+    fixed = submit(ann, counter(timer: "mask call tick unmask"))
+    expect race_counts(fixed) == (0, 0) and passed(fixed)
+
+    expect accept(ann, first).status() == 200
+    moved = submit(ann, "\n" + counter())
+    expect race_counts(moved) == (1, 0) and passed(moved)
+
+    source = counter(timer: "call tick write count")
+    added = submit(ann, source)
+    expect race_counts(added) == (2, 1) and not passed(added)
+    kill()
+    start([])
+    again = submit(ann, source)
+    expect race_counts(again) == (2, 1) and not passed(again)
+    expect ann.get("/submissions").json_at("submissions.1") == added.body
+  })
+}
+
+test "a misused variable is refused with its line" {
+  (source, code, line) = each(
+    (counter(uart: "read tick"), "unknown_variable", 3),
+    (counter(uart: "call count"), "unknown_function", 3),
+    (counter() + "\nvariable tick", "duplicate_name", 5),
+  )
+
+  with_server(() => {
+    reply = submit(sign_up("ann"), source)
+    expect reply.status() == 422 and reply.text_at("error") == code and reply.int_at("line") == line
+  })
+}
+
 test "a baseline belongs to one project of one member" {
   with_server(() => {
     (ann, bo) = (sign_up("ann"), sign_up("bo"))

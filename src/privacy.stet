@@ -4,10 +4,15 @@
 import error
 import ./access { Viewer }
 import ./baselines { Comparison }
+import ./race_names { RaceNames }
 import ./state { Baseline, Contents, RowKey, State, Submission }
 
 // Each way that a route looks up a row. Add a case for each new one.
-pub type Lookup = submission(Text) | contents(Text) | baseline(Text) | comparison(Text, List<Text>)
+pub type Lookup =
+  | submission(Text)
+  | contents(Text)
+  | baseline(Text)
+  | comparison(Text, List<Text>, RaceNames)
 
 type Answer =
   | submission(Submission)
@@ -21,7 +26,8 @@ fn look_up(state: State, viewer: Viewer, lookup: Lookup) -> Answer {
     :submission(id) => :submission(access.submission(state, viewer, id))
     :contents(id) => :contents(access.contents(state, viewer, id))
     :baseline(project) => :baseline(access.baseline(state, viewer, project))
-    :comparison(project, names) => :comparison(baselines.compare(state, viewer, project, names))
+    :comparison(project, names, races) =>
+      :comparison(baselines.compare(state, viewer, project, names, races))
   }
 }
 

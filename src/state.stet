@@ -4,6 +4,7 @@ import server/saved_state { Tx }
 import server/store
 import ./access { Viewer }
 import ./analysis { Findings }
+import ./race_names { RaceNames }
 import ./verdicts
 
 // A project's name is used in paths, where "." and ".." would mean something else.
@@ -24,9 +25,11 @@ pub data Submission {
   report_count: Size,
   baseline: Text?,  // The id of the submission that it was compared with.
   new_report_count: Size,
+  race_count: Size = 0,
+  new_race_count: Size = 0,
 }
 
-pub fn Submission.has_passed(self) -> Bool { @new_report_count == 0 }
+pub fn Submission.has_passed(self) -> Bool { @new_report_count == 0 and @new_race_count == 0 }
 
 // The large part of a submission, which is kept on disk. Its witness paths can be far larger than
 // its source, so they aren't stored, and are worked out again when they're asked for.
@@ -34,6 +37,8 @@ pub data Contents {
   source: List<u8>,
   reported: List<Text>,  // The names of the reported functions.
   new: List<Text>,       // Those of them that the baseline didn't report.
+  races: RaceNames = RaceNames {},
+  new_races: List<Size> = [],  // The indexes of those that the baseline didn't have.
 }
 
 pub data Baseline { submission: Text }
@@ -84,6 +89,7 @@ pub fn State.add_submission(
   take submission: Submission,
   findings: Findings,
   new: [Text],
+  new_races: [Size],
 ) {
   // The saved names are those that the saved source reports.
   claim @contents.row(viewer.key(id)) is some(row)
@@ -91,7 +97,14 @@ pub fn State.add_submission(
     and saved.source == findings.source
     and analysis.reports_just(saved.source, saved.reported)
 
-  contents = Contents { source: findings.source, reported: findings.reported, new }
+  contents = Contents {
+    source: findings.source,
+    reported: findings.reported,
+    new,
+    races: findings.races,
+    new_races,
+  }
+
   @submissions.insert(viewer.key(id), Private(viewer.member(), submission))
   @contents.insert(viewer.key(id), Private(viewer.member(), contents))
 }

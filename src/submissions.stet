@@ -37,6 +37,8 @@ data Summary {
   baseline: Text?,
   report_count: Int,
   new_report_count: Int,
+  race_count: Int,
+  new_race_count: Int,
   passed: Bool,
 }
 
@@ -46,11 +48,21 @@ fn summary_of(id: Str, submission: Submission) -> Summary {
   claim result.passed == submission.has_passed() and result.baseline == submission.baseline
   claim result.report_count == submission.report_count
   claim result.new_report_count == submission.new_report_count
+  claim result.race_count == submission.race_count
+  claim result.new_race_count == submission.new_race_count
 
-  Submission { project, commit, submitted_at, baseline, report_count, new_report_count, .. } =
-    submission
-  passed = submission.has_passed()
-  Summary { id, project, commit, submitted_at, baseline, report_count, new_report_count, passed }
+  Summary {
+    id,
+    project: submission.project,
+    commit: submission.commit,
+    submitted_at: submission.submitted_at,
+    baseline: submission.baseline,
+    report_count: submission.report_count,
+    new_report_count: submission.new_report_count,
+    race_count: submission.race_count,
+    new_race_count: submission.new_race_count,
+    passed: submission.has_passed(),
+  }
 }
 
 // The server's usual error, with a line.
@@ -78,7 +90,7 @@ fn submit(caller: SignedIn<Text>, request: Request, origin: Origin, body: http.B
   database.write(request, caller, (state, tx) => {
     viewer = access.writer_for(tx)
     id = tx.new_id()
-    comparison = baselines.compare(state, viewer, origin.project, findings.reported)
+    comparison = baselines.compare(state, viewer, origin.project, findings.reported, findings.races)
     submission = Submission {
       project: origin.project,
       commit: origin.commit,
@@ -87,9 +99,11 @@ fn submit(caller: SignedIn<Text>, request: Request, origin: Origin, body: http.B
       report_count: findings.reported.size,
       baseline: comparison.baseline,
       new_report_count: comparison.new.size,
+      race_count: findings.races.entries.size,
+      new_race_count: comparison.new_races.size,
     }
 
-    state.add_submission(viewer, id, submission, findings, comparison.new)
+    state.add_submission(viewer, id, submission, findings, comparison.new, comparison.new_races)
     Created(summary_of(id, submission)).respond()
   })
 }
