@@ -33,6 +33,13 @@ fn sharing(functions: [Text]) -> Text {
   "handler timer priority 1 \{ {calls} }\nhandler uart priority 2 \{ {calls} }\n{definitions}"
 }
 
+// More of a program, with a race on each of these variables.
+fn racing(variables: [Text]) -> Text {
+  writes = variables.map(name => "write {name}").join(" ")
+  definitions = variables.map(name => "variable {name}").join("\n")
+  "\nhandler adc priority 1 \{ {writes} }\nhandler dma priority 2 \{ {writes} }\n{definitions}"
+}
+
 test "a submission's reports are counted, and it can be looked up" {
   with_server(() => {
     ann = sign_up("ann")
@@ -180,6 +187,42 @@ fn race_counts(submission: Reply) -> (Int, Int) {
   (submission.int_at("race_count"), submission.int_at("new_race_count"))
 }
 
+fn races_of(client: TestClient, submission: Reply, query: Str = "") -> Reply {
+  client.get("/submissions/{submission.text_at("id")}/races{query}")
+}
+
+test "a race has a path to each of its accesses, for its owner and their keys alone" {
+  with_server(() => {
+    ann = sign_up("ann")
+    submission = submit(ann, counter(uart: each("read count", "mask read count unmask")))
+    expected = [
+      `{"races":[{"variable":"count","is_new":true,`,
+      `"preempted":{"handler":"timer","priority":1,"path":[{"call":"tick","line":2}],`,
+      `"inside":"tick","access":"write","line":4},`,
+      `"preempting":{"handler":"uart","priority":2,"path":[],`,
+      `"inside":"uart","access":"read","line":3}}],"next":null}`,
+    ].join("")
+
+    expect races_of(ann, submission).body == expected
+    expect races_of(script_with(new_key(ann)), submission).body == expected
+    expect races_of(sign_up("bo"), submission).status() == 404
+  })
+}
+
+test "a long list of races is compressed for a client that accepts it" {
+  with_server(() => {
+    ann = sign_up("ann")
+    handlers = List.filled_by(201, n => "handler h{n} priority {n} \{ write x }")
+    submission = submit(ann, "variable x " + handlers.join("\n"))
+    plain = races_of(ann, submission)
+    expect plain.int_at("races.size") == 200
+
+    packed = races_of(ann.with_header("accept-encoding", "gzip"), submission)
+    expect packed.header("content-encoding") == "gzip"
+    expect gzip.decompress(packed.bytes(), max_output: 1 << 20) == plain.bytes()
+  })
+}
+
 test "a build with a new race keeps failing until it's fixed or accepted" {
   with_server(() => {
     ann = sign_up("ann")
@@ -192,6 +235,7 @@ test "a build with a new race keeps failing until it's fixed or accepted" {
     expect accept(ann, first).status() == 200
     moved = submit(ann, "\n" + counter())
     expect race_counts(moved) == (1, 0) and passed(moved)
+    expect races_of(ann, moved).json_at("races.0.is_new") == "false"
 
     source = counter(timer: "call tick write count")
     added = submit(ann, source)
@@ -201,6 +245,11 @@ test "a build with a new race keeps failing until it's fixed or accepted" {
     again = submit(ann, source)
     expect race_counts(again) == (2, 1) and not passed(again)
     expect ann.get("/submissions").json_at("submissions.1") == added.body
+
+    new = races_of(ann, added, "?only_new=true")
+    expect new.int_at("races.size") == 1 and new.text_at("races.0.preempted.inside") == "timer"
+    expect new.text_at("races.0.preempted.access") == "write"
+    expect races_of(ann, added, "?from=1").text_at("races.0.preempted.inside") == "tick"
   })
 }
 
@@ -229,13 +278,22 @@ test "a baseline belongs to one project of one member" {
 }
 
 type Project = pump | fan
-data Shared { has_log: Bool, has_send: Bool }
+data Shared { has_log: Bool, has_send: Bool, has_head: Bool, has_tail: Bool }
 
 // A `u8` picks one of the submissions so far, even if it has been deleted.
 type Action = submit(Project, Shared) | accept(Project, u8) | clear(Project) | delete(u8) | crash
 type Actions = List<Action> where it.size <= 20
 
-data Kept { id: Text, project: Project, summary: Text, names: List<Text>, new: List<Text> }
+data Kept {
+  id: Text,
+  project: Project,
+  summary: Text,
+  names: List<Text>,
+  new: List<Text>,
+  variables: List<Text>,
+  new_variables: List<Text>,
+}
+
 type Model { ids: List<Text> = [], kept: List<Kept> = [], baselines: Map<Project, Kept> = Map() }
 
 fn Model.pick(self, number: u8) -> Text {
@@ -244,21 +302,28 @@ fn Model.pick(self, number: u8) -> Text {
 
 fn Model.act(edit self, client: TestClient, action: Action) {
   match action {
-    :submit(project, functions) => {
+    :submit(project, parts) => {
       var names = List<Text>()
-      if functions.has_log { names.push("log") }
-      if functions.has_send { names.push("send") }
+      if parts.has_log { names.push("log") }
+      if parts.has_send { names.push("send") }
+      var variables = List<Text>()
+      if parts.has_head { variables.push("head") }
+      if parts.has_tail { variables.push("tail") }
       baseline = @baselines.get(project)
       new = names.filter(name => baseline?.names.has(name) != true)
+      new_variables = variables.filter(name => baseline?.variables.has(name) != true)
 
-      reply = client.post("/submissions?project={project.name}", sharing(names), :text)
-      expect reply.status() == 201 and passed(reply) == new.is_empty()
+      source = sharing(names) + racing(variables)
+      reply = client.post("/submissions?project={project.name}", source, :text)
+      expect reply.status() == 201
+        and passed(reply) == (new.is_empty() and new_variables.is_empty())
+      expect race_counts(reply) == (variables.size, new_variables.size)
       expect reply.int_at("report_count") == names.size
       expect reply.int_at("new_report_count") == new.size
       expect reply.json_at("baseline") == (baseline.map(it => json.quote(it.id)) else "null")
       id = reply.text_at("id")
       @ids.push(id)
-      @kept.push(Kept { id, project, summary: reply.body, names, new })
+      @kept.push(Kept { id, project, summary: reply.body, names, new, variables, new_variables })
     }
     :accept(project, number) => {
       id = @pick(number)
@@ -298,35 +363,44 @@ fn reported_in(page: Reply) -> List<Text> {
   List.filled_by(page.int_at("reports.size"), i => page.text_at("reports.{i}.function"))
 }
 
+fn variables_in(page: Reply) -> List<Text> {
+  List.filled_by(page.int_at("races.size"), i => page.text_at("races.{i}.variable"))
+}
+
 test "verdicts, baselines and reports agree with a plain model" (actions: Actions) {
   with_server(() => {
     ann = sign_up("ann")
     var model = Model {}
 
     // Starting with a baseline makes the interesting cases common.
-    model.act(ann, :submit(:pump, Shared { has_log: true, has_send: false }))
+    model.act(ann, :submit(:pump, Shared {
+      has_log: true,
+      has_send: false,
+      has_head: false,
+      has_tail: true,
+    }))
+
     model.act(ann, :accept(:pump, 0))
     for action in actions { model.act(ann, action) }
 
     expect ann.get("/submissions").int_at("submissions.size") == model.kept.size
-    for Kept { id, summary, names, new, .. } in model.kept {
+    for Kept { id, summary, names, new, variables, new_variables, .. } in model.kept {
       expect ann.get("/submissions/{id}").body == summary
       expect reported_in(ann.get("/submissions/{id}/reports")) == names
       expect reported_in(ann.get("/submissions/{id}/reports?only_new=true")) == new
+      expect variables_in(ann.get("/submissions/{id}/races")) == variables
+      expect variables_in(ann.get("/submissions/{id}/races?only_new=true")) == new_variables
     }
   })
 }
 
 test "a submission that races with a new baseline is judged by the one that it names" {
+  source = each(sharing(["log"]), counter())
   with_server(() => {
     ann = sign_up("ann")
-    first = submit(ann, sharing(["log"]))
+    first = submit(ann, source)
     replies = simulate(only: [], () => {
-      tasks.map_index(3, i => if i == 1 {
-        accept(ann, first)
-      } else {
-        submit(ann, sharing(["log"]))
-      })
+      tasks.map_index(3, i => if i == 1 { accept(ann, first) } else { submit(ann, source) })
     })
 
     for reply in [replies[0], replies[2]] {
@@ -430,7 +504,7 @@ test "whatever fails, an acknowledged submission is kept and a retry doesn't sav
 // The next three tests find each route by themselves, and copy these requests.
 fn set_up_customer(name: Str) -> Customer {
   (owner, spare) = (sign_up(name), log_in(name))
-  source = sharing(["{name}_log"])
+  source = sharing(["{name}_log"]) + racing(["{name}_count"])
   submission = owner.post("/submissions?project=pump&commit={name}", source, :text)
   expect accept(owner, submission).status() == 200
   expect submit(owner, source).status() == 201
@@ -468,9 +542,9 @@ test "nobody else can tell that Ann has submitted a program" {
 test "nobody else can tell which reports Ann has accepted" {
   two_worlds.run(with_server, worlds => {
     (ann, bo) = (set_up_customer("ann").people[0], set_up_customer("bo").people[0])
-    chosen = submit(ann, sharing(["log"]))
+    chosen = submit(ann, sharing(["log"]) + racing(["head"]))
     _ = worlds.secretly(owner: ann, outsiders: [bo, anonymous()], () => accept(ann, chosen))
-    expect not passed(submit(bo, sharing(["log"])))
+    expect not passed(submit(bo, sharing(["log"]))) and not passed(submit(bo, racing(["head"])))
   })
 }
 

@@ -1,10 +1,13 @@
 // Races as a build script sees them, with names and lines in place of indexes.
 import format { Flat }
 import json { Json }
+import ./analysis
 import ./masks { Followed }
 import ./program { Kind }
+import ./race_names { RaceNames }
 import ./races { access_of, Races, Side }
 import ./reports { Wanted, Witness }
+import ./state { Contents }
 
 // A handler's path to an access, which is in the body named by `inside`.
 pub data AccessWitness { witness: Flat<Witness>, inside: Text, access: Kind, line: Int }
@@ -19,6 +22,14 @@ pub data RaceReport is Json {
 // `next` is the `from` of the next page, if there is one.
 pub data Page { races: List<RaceReport>, next: Int? }
 pub Page is Json { writes_null = true }
+
+// The JSON of a page of a saved submission's races. Like its reports, they're worked out again from
+// its source, and this returns none if they aren't the ones that were saved.
+pub fn saved_page(contents: Contents, wanted: Wanted, max_bytes: Size) -> Text? {
+  found = Races.of(analysis.analyze(contents.source) catch _ { return none })
+  if RaceNames.of(found) != contents.races { return none }
+  json.encode(page(found, Set.of(contents.new_races), wanted, max_bytes))
+}
 
 // `new` and `wanted.from` go by a race's index. A page ends once it has about `max_bytes`.
 pub fn page(found: Races, new: Set<Size>, wanted: Wanted, max_bytes: Size) -> Page {

@@ -1,5 +1,3 @@
-import ./analysis
-
 test "pages of any size add up to all of the races, whichever name is long" (max_bytes: u16) {
   long = "n".repeat(500)
   (prefix, body, handler) = each((long[..], "f", "a"), ("v", long[..], "a"), ("v", "f", long[..]))
@@ -22,4 +20,21 @@ test "pages of any size add up to all of the races, whichever name is long" (max
 
   expect names == variables
   expect page(found, Set(), Wanted { from: 99 }, max_bytes) == Page { races: [], next: none }
+}
+
+test "a saved submission's races are sent only if they're still the ones that it was judged by" {
+  source = `variable x handler a priority 1 { read x write x } handler b priority 2 { write x }`
+  races = analysis.Findings.of(source).races
+  saved = Contents { source: copy source.bytes, reported: [], new: [], races, new_races: [1] }
+  text = saved_page(saved, Wanted { only_new: true }, 1000) else panic("nothing has changed")
+  expect json.decode<Page>(text).races.map(race => race.preempted.access) == [:write]
+
+  // These stand for rows that another release saved.
+  other = each(
+    Contents { ..saved, races: RaceNames {} },
+    Contents { ..saved, races: RaceNames { ..races, entries: races.entries.reversed() } },
+    Contents { ..saved, source: copy "a program that's now refused".bytes },
+  )
+
+  expect saved_page(other, Wanted {}, 1000) is none
 }

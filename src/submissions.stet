@@ -7,6 +7,7 @@ import ./access
 import ./analysis { Findings }
 import ./baselines
 import ./program { Refusal }
+import ./race_reports
 import ./reports
 import ./state { Commit, Contents, database, ProjectName, Submission }
 
@@ -21,6 +22,7 @@ pub fn add_routes(edit router: http.Router<Text>) {
   // Compressing a full page may take longer than the usual limit.
   router.with(http.Options { cpu: 2s }, group => {
     group.read("GET /submissions/:id/reports", show_reports)
+    group.read("GET /submissions/:id/races", show_races)
   })
 
   router.with(http.Options { max_body: max_source_bytes }, group => {
@@ -132,12 +134,27 @@ fn show_reports(
 ) -> Response {
   contents = database.read(request, state => access.contents(state, access.viewer_for(caller), id))
   text = request.compute(() => reports.saved_page(contents, wanted, page_bytes))
-    else fail error.conflict(
-      "The checker has changed since this was submitted, and gives other reports. Submit it again.",
-      code: "checker_changed",
-    )
-
+    else fail checker_changed("reports")
   http.json(200, text)
+}
+
+fn show_races(
+  caller: SignedIn<Text>,
+  request: Request,
+  id: Str,
+  wanted: reports.Wanted,
+) -> Response {
+  contents = database.read(request, state => access.contents(state, access.viewer_for(caller), id))
+  text = request.compute(() => race_reports.saved_page(contents, wanted, page_bytes))
+    else fail checker_changed("races")
+  http.json(200, text)
+}
+
+fn checker_changed(what: Literal) -> error.Error {
+  error.conflict(
+    "The checker has changed since this was submitted, and gives other {what}. Submit it again.",
+    code: "checker_changed",
+  )
 }
 
 type PageSize = Int where 1 <= it <= 200
