@@ -253,6 +253,35 @@ test "a build with a new race keeps failing until it's fixed or accepted" {
   })
 }
 
+// The data folder that the last release without races left, gzipped and without its spare room. Ann
+// had made this key, submitted the program below with it, and made that her baseline. A scene can't
+// check a real password hash, so she doesn't log in.
+const old_data = embed "../test/before_races/"
+const old_key = "key_27fc07ee09355a863a10374d16141cba"
+
+test "what was saved before there were races still works, and has none" {
+  source =
+    `handler a priority 1 { call write } handler b priority 2 { call write } function write { }`
+  files = old_data.map(
+    ((name, packed)) => (
+      "data/{name.trim_suffix(".gz")}",
+      gzip.decompress(packed, max_output: 1 << 20),
+    )
+  )
+  scenarios.run(main, files: files.map(file => (file.0[..], file.1[..])), () => {
+    script = as_user("script").with_header("authorization", "Bearer {old_key}")
+    id = script.get("/baselines/pump").text_at("submission")
+    saved = script.get("/submissions/{id}")
+    expect saved.int_at("report_count") == 1 and race_counts(saved) == (0, 0) and not passed(saved)
+    expect reported_in(script.get("/submissions/{id}/reports")) == ["write"]
+    expect races_of(script, saved).body == `{"races":[],"next":null}`
+
+    expect passed(submit(script, source))
+    added = submit(script, source + racing(["head"]))
+    expect added.int_at("new_report_count") == 0 and race_counts(added) == (1, 1)
+  })
+}
+
 test "a misused variable is refused with its line" {
   (source, code, line) = each(
     (counter(uart: "read tick"), "unknown_variable", 3),
