@@ -10,12 +10,15 @@ data Login is Json { name: Text, password: Text }
 data Joined is Json { token: Text }
 data NewKey is Json { label: Text, password: Text }
 data Key is Json { key: Text }
-data Summary is Json { id: Text, report_count: Int, passed: Bool }
+data Summary is Json { id: Text, report_count: Int, race_count: Int, passed: Bool }
 data Refused is Json { error: Text }
 data Step { call: Text }
 data Witness { path: List<Step> }
 data Report { function: Text, preempted: Witness, preempting: Witness }
 data Page is Json { reports: List<Report>, next: Int? }
+data Side { inside: Text, path: List<Step> }
+data Race { variable: Text, preempted: Side }
+data RacePage is Json { races: List<Race>, next: Int? }
 
 const password = "a long password"
 const max_source_bytes = 4 << 20
@@ -49,6 +52,36 @@ fn widest_recursion() -> Text {
   source + "}" + callees
 }
 
+// A program, how many races it has, and the last of them.
+data Racy { source: Text, count: Int, variable: Text, inside: Text, calls: Int = 0 }
+
+// About as many races as can fit: each handler reads and writes every variable of one letter.
+fn most_races() -> Racy {
+  letters = "abcdefghijklmnopqrstuvwxyzABCDEFGHIJKLMNOPQRSTUVWXYZ_".char_list()
+  body = letters.map(name => "read {name} write {name}").join(" ")
+  var source = letters.map(name => "variable {name} ").join("") + "handler top priority 2\{{body}}"
+  for n in 0..5_100 { source.add("handler h{n} priority 1\{{body}}") }
+  Racy { source, count: 5_100 * 2 * letters.size, variable: "_", inside: "h5099" }
+}
+
+// Writing out the handler's name for each of its races would take 100 GB.
+fn races_in_a_long_name() -> Racy {
+  (names, inside) = (List.filled_by(50_000, n => "v{n}"), "n".repeat(2_000_000))
+  body = names.map(name => "write {name}").join(" ")
+  source = names.map(name => "variable {name} ").join("")
+    + "handler top priority 2\{{body}} handler {inside} priority 1\{{body}}"
+  Racy { source, count: names.size, variable: "v49999", inside }
+}
+
+// Every access conflicts with every other, and their paths add up to billions of calls.
+fn longest_racing_chain() -> Racy {
+  count = 115_000
+  var source = `variable x handler low priority 1 { call f1 } handler high priority 2 { call f1 }`
+  for n in 1..count { source.add("function f{n}\{write x call f{n + 1}}") }
+  source.add("function f{count}\{write x}")
+  Racy { source, count, variable: "x", inside: "f{count}", calls: count }
+}
+
 // The code that the server refuses a program with, which only the response's body has.
 fn refusal_code(api: web.Client, source: Str) -> Text {
   request = web.Request { method: "POST", body: :bytes("text/plain", copy source.bytes) }
@@ -60,6 +93,41 @@ fn refusal_code(api: web.Client, source: Str) -> Text {
 fn submit(api: web.Client, source: Str) -> Summary {
   reply = api.post("/submissions?project=pump", :bytes("text/plain", copy source.bytes))
   json.decode<Summary>(reply.body)
+}
+
+fn accept(api: web.Client, summary: Summary) {
+  chosen = json.object().put("submission", summary.id).finish()
+  _ = api.request("/baselines/pump", web.Request {
+    method: "PUT",
+    body: :bytes("application/json", copy chosen.bytes),
+  })
+}
+
+fn submit_in_time(api: web.Client, source: Str) -> Summary {
+  started = Clock.monotonic()
+  summary = submit(api, source)
+  if Clock.monotonic() - started > 5s { panic("a verdict took more than a few seconds") }
+  summary
+}
+
+// Checks that the program fails, that its races can be read, and that it passes once it's accepted.
+fn check_races(api: web.Client, racy: Racy) {
+  summary = submit_in_time(api, racy.source)
+  if summary.passed or summary.race_count != racy.count { panic("a race wasn't counted") }
+  first = api.get_json<RacePage>("/submissions/{summary.id}/races")
+  if first.next != first.races.size { panic("the races should fill many pages") }
+
+  page = api.get_json<RacePage>("/submissions/{summary.id}/races?from={racy.count - 1}")
+  [last] = page.races else panic("the last page should have one race")
+  is_right = last.variable == racy.variable
+    and last.preempted.inside == racy.inside
+    and last.preempted.path.size == racy.calls
+  if not is_right or page.next is not none { panic("the last race is wrong") }
+
+  accept(api, summary)
+  again = submit_in_time(api, racy.source)
+  new = api.get_json<RacePage>("/submissions/{again.id}/races?only_new=true")
+  if not again.passed or not new.races.is_empty() { panic("an accepted race is still new") }
 }
 
 // Checks that a page has the reports of `first` and the functions after it, with their whole paths.
@@ -112,15 +180,14 @@ fn main() {
   if last.next is not none { panic("there's a page after the last") }
 
   // The largest submission can be a baseline, and can be judged by one.
-  chosen = json.object().put("submission", summary.id).finish()
-  _ = api.request("/baselines/pump", web.Request {
-    method: "PUT",
-    body: :bytes("application/json", copy chosen.bytes),
-  })
-
+  accept(api, summary)
   if not submit(api, longest_chain()).passed { panic("an accepted report is still new") }
   for source in [largest_recursion(), widest_recursion()] {
     if refusal_code(api, source) != "unbalanced_recursion" { panic("the refusal is wrong") }
+  }
+
+  for racy in [most_races(), races_in_a_long_name(), longest_racing_chain()] {
+    check_races(api, racy)
   }
 
   // On Windows, :term is a kill.
