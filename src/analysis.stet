@@ -53,6 +53,7 @@ pub type Findings {
   pub readonly races: RaceNames,
 }
   claim reports_just(@source, @reported)
+  claim races_just(@source, @races)
 
 pub spec fn reports_just(source: [u8], names: [Text]) -> Bool {
   opaque
@@ -63,6 +64,16 @@ pub spec fn reports_just(source: [u8], names: [Text]) -> Bool {
 fn names_reported_in(source: [u8]) -> List<Text>? {
   found = analyze(source) catch _ { return none }
   found.reported_names()
+}
+
+pub spec fn races_just(source: [u8], names: RaceNames) -> Bool {
+  opaque
+  races_named_in(source) == names
+}
+
+// Returns none if the program is refused.
+fn races_named_in(source: [u8]) -> RaceNames? {
+  RaceNames.of(Races.of(analyze(source) catch _ { return none }))
 }
 
 pub fn Findings.of(source: [u8]) -> Findings {

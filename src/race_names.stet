@@ -2,6 +2,7 @@
 // kind of its preempted access.
 import ./program { Kind }
 import ./races { access_of, Races }
+import ./verdicts
 
 // A race for each entry, in the order that they're listed. A name can take half of a program, and
 // be in 100,000 of its races, so each is kept once, and never copied or hashed for each race.
@@ -9,6 +10,18 @@ pub data RaceNames { names: List<Text> = [], entries: List<Entry> = [] }
 
 // `variable` and `inside` are indexes in a list of names.
 pub data Entry { variable: Size, inside: Size, kind: Kind }
+
+pub spec data RaceName { variable: Text, inside: Text, kind: Kind }
+
+pub spec fn RaceNames.spelled(self) -> [RaceName] { @entries.map(entry => spell(entry, @names)) }
+
+spec fn spell(entry: Entry, names: [Text]) -> RaceName {
+  RaceName {
+    variable: names.get(entry.variable) else "",
+    inside: names.get(entry.inside) else "",
+    kind: entry.kind,
+  }
+}
 
 pub fn RaceNames.of(found: Races) -> RaceNames {
   // This is also what a submission has if it was saved before there were races.
@@ -32,20 +45,60 @@ pub fn RaceNames.of(found: Races) -> RaceNames {
 
 // The indexes of the races that `accepted` doesn't have.
 pub fn RaceNames.new_since(self, accepted: RaceNames) -> List<Size> {
-  var numbers = Map<Str, Size>()
-  for index, name in accepted.names { numbers[name] = index }
+  claim verdicts.are_new_races(result, self, accepted)
 
-  known = Set.of(accepted.renumbered(numbers))
+  var numbers = Map<Str, Size>()
+  for index, name in accepted.names {
+    invariant every done in 0..index { numbers.has(accepted.names[done]) }
+    invariant are_numbers(numbers, accepted.names)
+
+    numbers[name] = index
+  }
+
+  (ours, theirs) = (@renumbered(numbers), accepted.renumbered(numbers))
+  known = Set.of(theirs)
+  prove every j in 0..theirs.size { theirs[j] is not none }
+  prove every i in 0..ours.size {
+    every j in 0..theirs.size {
+      (ours[i] == theirs[j]) == (@spelled()[i] == accepted.spelled()[j])
+    }
+  }
+
+  prove every i in 0..ours.size { known.has(ours[i]) == accepted.spelled().has(@spelled()[i]) }
   var new = List<Size>()
-  for index, entry in @renumbered(numbers) {
-    if not known.has(entry) or entry is none { new.push(index) }
+  for index, entry in ours {
+    invariant every j in 0..new.size {
+      every i in 0..j { new[i] < new[j] }
+    }
+
+    invariant every done in new { done < index }
+    invariant every done in 0..index { new.has(done) == not known.has(ours[done]) }
+
+    if not known.has(entry) { new.push(index) }
   }
 
   new
 }
 
+spec fn are_numbers(numbers: Map<Str, Size>, names: [Text]) -> Bool {
+  every name, number in numbers { number < names.size and names[number] == name }
+}
+
 // The entries with these numbers for their names, or none where a name has no number.
 fn RaceNames.renumbered(self, numbers: Map<Str, Size>) -> List<Entry?> {
+  claim result.size == @entries.size
+  claim every i, entry in @entries {
+    match result[i] {
+      none => (@names.get(entry.variable) is some(name) and not numbers.has(name))
+        or (@names.get(entry.inside) is some(name) and not numbers.has(name))
+      some(new) => entry.variable < @names.size
+        and entry.inside < @names.size
+        and numbers.get(@names[entry.variable]) == new.variable
+        and numbers.get(@names[entry.inside]) == new.inside
+        and new.kind == entry.kind
+    }
+  }
+
   by_index = @names.map(name => numbers.get(name))
   @entries.map(entry => Entry {
     ..entry,

@@ -96,6 +96,7 @@ pub fn State.add_submission(
     and access.open(viewer, row) is some(saved)
     and saved.source == findings.source
     and analysis.reports_just(saved.source, saved.reported)
+    and analysis.races_just(saved.source, saved.races)
 
   contents = Contents {
     source: findings.source,

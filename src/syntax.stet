@@ -110,7 +110,12 @@ fn resolve(drafts: [Draft]) -> Program {
   claim if succeeds { has_distinct_names(result) }
 
   var names = Map<Str, Defined>(), routine_count: Size = 0, variables = List<Text>()
-  for Draft { name, line, sort, .. } in drafts {
+  for index, Draft { name, line, sort, .. } in drafts {
+    invariant every done in 0..index { names.has(drafts[done].name) }
+    invariant every j in 0..index {
+      every i in 0..j { drafts[i].name != drafts[j].name }
+    }
+
     if names.get(name) is some(first) {
       detail = "`{name}` is already defined on line {first.line}"
       fail Refusal { fault: :duplicate_name, line, detail }
@@ -126,7 +131,15 @@ fn resolve(drafts: [Draft]) -> Program {
   }
 
   var routines = List<Routine>()
-  for Draft { name, line, sort, body } in drafts {
+  for index, Draft { name, line, sort, body } in drafts {
+    invariant every i in 0..routines.size {
+      every later in index..drafts.size { routines[i].name != drafts[later].name }
+    }
+
+    invariant every j in 0..routines.size {
+      every i in 0..j { routines[i].name != routines[j].name }
+    }
+
     priority = match sort {
       :handler(number) => some(number)
       :function => none

@@ -1,6 +1,7 @@
 // What has to be true of a submission when it's saved. `State.rules` has it proved for every route.
 // It doesn't run, since other writers would wait while it went through all the names again.
 import ./access { Viewer }
+import ./race_names { RaceNames }
 import ./state { Contents, RowKey, State, Submission }
 
 // Each submission that a change adds is judged by the baseline that its project had until then.
@@ -23,6 +24,8 @@ spec fn counts_match(submission: Submission, contents: Contents) -> Bool {
   submission.source_bytes == contents.source.size
     and submission.report_count == contents.reported.size
     and submission.new_report_count == contents.new.size
+    and submission.race_count == contents.races.entries.size
+    and submission.new_race_count == contents.new_races.size
 }
 
 spec fn follows_baseline(
@@ -35,16 +38,24 @@ spec fn follows_baseline(
   if row is some(stored) and access.open(viewer, stored) is some(baseline) {
     submission.baseline == baseline.submission
       and contents_at(state, viewer, (viewer.member(), baseline.submission)) is some(accepted)
-      and is_judged(submission, contents, accepted.reported)
+      and is_judged(submission, contents, accepted.reported, accepted.races)
   } else {
-    submission.baseline is none and is_judged(submission, contents, [])
+    submission.baseline is none and is_judged(submission, contents, [], RaceNames {})
   }
 }
 
-spec fn is_judged(submission: Submission, contents: Contents, accepted: [Text]) -> Bool {
+spec fn is_judged(
+  submission: Submission,
+  contents: Contents,
+  accepted: [Text],
+  accepted_races: RaceNames,
+) -> Bool {
   contents.new == new_names(contents.reported, accepted)
-    // No build passes with a report that nobody accepted, or fails without one.
-    and submission.has_passed() == accepts_all(accepted, contents.reported)
+    and are_new_races(contents.new_races, contents.races, accepted_races)
+    // No build passes with a report or a race that nobody accepted, or fails without one.
+    and submission.has_passed()
+      == (accepts_all(accepted, contents.reported)
+        and accepts_all_races(accepted_races, contents.races))
 }
 
 pub spec fn new_names(reported: [Text], accepted: [Text]) -> [Text] {
@@ -58,6 +69,26 @@ pub spec fn new_names(reported: [Text], accepted: [Text]) -> [Text] {
 spec fn accepts_all(accepted: [Text], reported: [Text]) -> Bool {
   opaque
   every name in reported { accepted.has(name) }
+}
+
+// `new` has the index of each race whose name wasn't accepted, once.
+pub spec fn are_new_races(new: [Size], races: RaceNames, accepted: RaceNames) -> Bool {
+  opaque
+
+  claim if result { (new.size == 0) == accepts_all_races(accepted, races) }
+
+  names = races.spelled()
+  prove if new.size > 0 and new[0] < names.size { new.has(new[0]) and names.has(names[new[0]]) }
+  (every j in 0..new.size {
+    every i in 0..j { new[i] < new[j] }
+  })
+    and (every index in new { index < names.size })
+    and every index, name in names { new.has(index) == not accepted.spelled().has(name) }
+}
+
+spec fn accepts_all_races(accepted: RaceNames, races: RaceNames) -> Bool {
+  opaque
+  every name in races.spelled() { accepted.spelled().has(name) }
 }
 
 pub proof fn new_names_select_themselves(reported: [Text], accepted: [Text], new: Set<Text>) {
