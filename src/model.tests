@@ -1,6 +1,5 @@
 // Compares what a build script reads with a slow model that just runs each handler, on random
 // programs. The model shares no code with the analysis, and each statement has a line of its own.
-import format { Flat }
 import json
 import random
 import ./analysis
@@ -257,7 +256,9 @@ fn best_sides(ways: [Reached], priority: Int?) -> List<AccessWitness> {
   first = own.min_by(it => it.touch.line)?.touch else panic("the handler reaches an access")
   witnesses = own.filter(it => it.touch.line == first.line).map(it => it.witness)
   best_of(witnesses, priority).map(witness => AccessWitness {
-    witness: Flat(witness),
+    handler: witness.handler,
+    priority: witness.priority,
+    path: witness.path,
     inside: "r{first.routine}",
     access: first.kind,
     line: first.line,

@@ -1,6 +1,7 @@
 // What a baseline knows a race by: the names of its variable and of its preempted body, and the
 // kind of its preempted access.
-import ./program { Kind }
+import ./program { Kind, Program }
+import ./race_rules { access_at }
 import ./races { access_of, Races }
 import ./verdicts
 
@@ -24,6 +25,16 @@ spec fn spell(entry: Entry, names: [Text]) -> RaceName {
 }
 
 pub fn RaceNames.of(found: Races) -> RaceNames {
+  claim result.entries.size == found.sites.size
+  claim every i, site in found.sites {
+    Program { routines, variables } = found.analysis.followed.program
+    name = result.spelled()[i]
+    access_at(found.analysis.followed.program, site) is some(access)
+      and name.variable == (variables.get(access.variable) else "")
+      and name.inside == routines.get(site.routine)?.name
+      and name.kind == access.kind
+  }
+
   // This is also what a submission has if it was saved before there were races.
   if found.sites.is_empty() { return RaceNames {} }
 

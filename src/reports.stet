@@ -211,6 +211,6 @@ pub fn witness(followed: Followed, path: Path) -> Witness {
 }
 
 // About how long its JSON is.
-pub fn Witness.rough_bytes(self) -> Int {
-  70 + @handler.size + @path.sum(step => 25 + step.call.size)
-}
+fn Witness.rough_bytes(self) -> Int { 70 + @handler.size + @path.sum(step => step.rough_bytes()) }
+
+pub fn Step.rough_bytes(self) -> Int { 25 + @call.size }

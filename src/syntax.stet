@@ -13,11 +13,16 @@ type Sort = handler(Int) | function | variable
 data DraftStatement { line: Int, action: DraftAction }
 type DraftAction = call(Str) | mask | unmask | access(Kind, Str)
 
-// A baseline knows a function only by its name, so accepting one mustn't accept another.
+// A baseline knows a routine or a variable only by its name, so accepting one mustn't accept
+// another.
 pub spec fn has_distinct_names(program: Program) -> Bool {
-  every j in 0..program.routines.size {
-    every i in 0..j { program.routines[i].name != program.routines[j].name }
-  }
+  Program { routines, variables } = program
+  (every j in 0..routines.size {
+    every i in 0..j { routines[i].name != routines[j].name }
+  })
+    and every j in 0..variables.size {
+      every i in 0..j { variables[i] != variables[j] }
+    }
 }
 
 pub fn parse(source: Str) -> Program {
@@ -112,6 +117,11 @@ fn resolve(drafts: [Draft]) -> Program {
   var names = Map<Str, Defined>(), routine_count: Size = 0, variables = List<Text>()
   for index, Draft { name, line, sort, .. } in drafts {
     invariant every done in 0..index { names.has(drafts[done].name) }
+    invariant every variable in variables { names.has(variable) }
+    invariant every j in 0..variables.size {
+      every i in 0..j { variables[i] != variables[j] }
+    }
+
     invariant every j in 0..index {
       every i in 0..j { drafts[i].name != drafts[j].name }
     }
