@@ -88,15 +88,8 @@ fn accesses_in(program: Program) -> List<Located> {
   var accesses = List<Located>()
   for index, routine in program.routines {
     invariant are_in_order(accesses, program)
-    invariant every done in accesses { done.site.routine < index }
-    invariant every site: Site {
-      if site.routine < index and access_at(program, site) is some(access) {
-        accesses.has(Located { site, access })
-      }
-    }
 
     for at, statement in routine.body {
-      invariant are_in_order(accesses, program)
       invariant every done in accesses { (done.site.routine, done.site.at) < (index, at) }
       invariant every site: Site {
         if (site.routine, site.at) < (index, at) and access_at(program, site) is some(access) {
@@ -162,7 +155,6 @@ fn rivals_among(accesses: [Located], analysis: Analysis) -> Map<Access, Rival> {
 
   var rivals = Map<Access, Rival>()
   for index, Located { site, access } in accesses {
-    invariant are_real(rivals, analysis)
     invariant every other: Access, rival: Rival {
       if is_rival(rival, other, analysis)
           and (index == accesses.size or comes_before(rival.site, accesses[index].site)) {
@@ -225,7 +217,6 @@ pub proof fn every_race_is_listed(found: Races, low: Side, high: Side) {
   claim covers(found.analysis.followed.program, found.sites, low.site)
 
   both_are_covered(found, low, high)
-  prove is_exposed(found.analysis, found.rivals, low.site)
 }
 
 // The searches came to both of a race's accesses, by its handlers or by better ones.
@@ -256,7 +247,6 @@ proof fn both_are_covered(found: Races, low: Side, high: Side) {
 
   Analysis { followed, preempted, preempting } = found.analysis
   call_paths.needs_are_met(followed, low.path.handler, low.path.calls, low.site.routine)
-  prove needs(followed, low.site.routine) + depth_before(followed, low.site) >= 0
   reach.path_is_covered(
     preempted.visits, followed, :preempted, low.path.handler, low.path.calls, low.site.routine,
   )

@@ -118,9 +118,6 @@ fn resolve(drafts: [Draft]) -> Program {
   for index, Draft { name, line, sort, .. } in drafts {
     invariant every done in 0..index { names.has(drafts[done].name) }
     invariant every variable in variables { names.has(variable) }
-    invariant every j in 0..variables.size {
-      every i in 0..j { variables[i] != variables[j] }
-    }
 
     invariant every j in 0..index {
       every i in 0..j { drafts[i].name != drafts[j].name }
@@ -144,10 +141,6 @@ fn resolve(drafts: [Draft]) -> Program {
   for index, Draft { name, line, sort, body } in drafts {
     invariant every i in 0..routines.size {
       every later in index..drafts.size { routines[i].name != drafts[later].name }
-    }
-
-    invariant every j in 0..routines.size {
-      every i in 0..j { routines[i].name != routines[j].name }
     }
 
     priority = match sort {
