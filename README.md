@@ -2,7 +2,8 @@
 
 An HTTP service that reads programs in a toy interrupt-handler language. It reports each function
 that one handler can reach with interrupts unmasked, and that a higher-priority handler can reach
-too, with a call path from each. Build scripts submit every commit, and fail on new reports.
+too, with a call path from each. It also reports races on the variables that handlers share. Build
+scripts submit every commit, and fail on new reports and new races.
 
 ## Running it
 
@@ -26,11 +27,12 @@ curl -s "$URL/submissions?project=pump&commit=9f2c" --oauth2-bearer "$KEY" \
   jq -en input.passed result.json  # With `input`, an empty reply fails too.
 ```
 
-See why, and then either fix the program or accept its reports as the project's baseline:
+See why, and then either fix the program or accept its reports and races as the project's baseline:
 
 ```sh
 ID=$(jq -r .id result.json)
 curl -s --compressed "$URL/submissions/$ID/reports?only_new=true" --oauth2-bearer "$KEY"
+curl -s --compressed "$URL/submissions/$ID/races?only_new=true" --oauth2-bearer "$KEY"
 curl -s -X PUT $URL/baselines/pump --oauth2-bearer "$KEY" --json "{\"submission\": \"$ID\"}"
 ```
 
@@ -39,6 +41,17 @@ curl -s -X PUT $URL/baselines/pump --oauth2-bearer "$KEY" --json "{\"submission\
   "preempted": {"handler": "timer", "priority": 1,
     "path": [{"call": "sample", "line": 6}, {"call": "log", "line": 15}]},
   "preempting": {"handler": "uart", "priority": 2, "path": [{"call": "log", "line": 11}]}}],
+ "next": null}
+```
+
+That program has no races, but examples/counter.irq has one:
+
+```json
+{"races": [{"variable": "count", "is_new": true,
+  "preempted": {"handler": "timer", "priority": 1, "path": [{"call": "tick", "line": 2}],
+    "inside": "tick", "access": "write", "line": 4},
+  "preempting": {"handler": "uart", "priority": 2, "path": [],
+    "inside": "uart", "access": "read", "line": 3}}],
  "next": null}
 ```
 
@@ -51,13 +64,17 @@ handler timer priority 1 {  # A larger number preempts a smaller one.
   unmask
 }
 
-function enqueue { }
+function enqueue { read queue  write queue }
+
+variable queue
 ```
 
-- A program has handlers and functions, in any order, and needs at least one handler. A body is a
-  list of `call NAME`, `mask` and `unmask`. Line breaks only matter in ending a `#` comment.
-- A name is ASCII letters, digits and `_`, doesn't start with a digit, and isn't a keyword. Each is
-  defined once. A priority is a whole number from 0. Only a function can be called.
+- A program has handlers, functions and variables, in any order, and needs at least one handler. A
+  body is a list of `call NAME`, `mask`, `unmask`, `read NAME` and `write NAME`. Line breaks only
+  matter in ending a `#` comment.
+- A name is ASCII letters, digits and `_`, doesn't start with a digit, and isn't a keyword, though it
+  may be `variable`, `read` or `write`. Each is defined once. A priority is a whole number from 0.
+  Only a function can be called, and only a variable can be read or written.
 - A handler starts with interrupts unmasked, and may end with them masked. `mask` holds off every
   handler. Masks nest, and carry across calls and returns, so one function may mask and another unmask.
 - An unmask is refused if any path reaches it with no mask to match. A function that nothing calls
@@ -65,25 +82,36 @@ function enqueue { }
 - Functions may be recursive, if each one in the cycle unmasks just what it masks, counting what its
   callees do. So one of them can't lift its caller's mask, even for a moment.
 
+## Races
+
+A `read` or a `write` is an *access*. Two accesses conflict if they're to the same variable and at
+least one is a write. An access races if a handler can reach it with interrupts unmasked, and a
+higher-priority handler can reach a conflicting access, masked or not. One race is listed for each
+variable, body and kind of access, and a baseline knows it by those three.
+
+**Each access is judged alone.** So `mask read x unmask  mask write x unmask` has no race, although
+another handler could change `x` between the read and the write.
+
 ## Routes
 
 Send a session's token or a key as a bearer token. Each member sees only their own projects.
 
 | Route | What it does |
 |-|-|
-| `POST /submissions?project=&commit=` | Analyzes the body, and returns a summary: `id`, `project`, `commit`, `submitted_at`, `baseline`, `report_count`, `new_report_count` and `passed`. `commit` is optional |
+| `POST /submissions?project=&commit=` | Analyzes the body, and returns a summary: `id`, `project`, `commit`, `submitted_at`, `baseline`, `report_count`, `new_report_count`, `race_count`, `new_race_count` and `passed`. `commit` is optional |
 | `GET /submissions?project=&limit=&from=` | Lists summaries, newest first. All three are optional |
 | `GET`, `DELETE /submissions/:id` | Shows a summary, or deletes the submission |
 | `GET /submissions/:id/reports?only_new=&from=` | Sends reports in pages of about 8 MiB, gzipped if the client accepts that |
-| `GET`, `PUT`, `DELETE /baselines/:project` | The submission whose reports are accepted, as `{"submission": ID}` |
+| `GET /submissions/:id/races?only_new=&from=` | Sends races in the same way |
+| `GET`, `PUT`, `DELETE /baselines/:project` | The submission whose reports and races are accepted, as `{"submission": ID}` |
 | `POST`, `GET /keys`, `DELETE /keys/:id` | Makes, lists and revokes keys. A key can't use these |
 | `POST /join`, `/login`, `/logout`, `DELETE /me` | Accounts. A key can't use these either |
 | `GET /healthz` | Says whether the server is up |
 
 If a page's `next` isn't null, pass it as `from` to get the next. A program that's refused gets 422,
 as in `{"error": "unmatched_unmask", "message": "line 3: …", "line": 3}`, and isn't saved. The other
-codes are `bad_syntax`, `duplicate_name`, `unknown_function`, `call_to_handler`, `no_handler`,
-`unbalanced_recursion` and `nested_too_deeply`.
+codes are `bad_syntax`, `duplicate_name`, `unknown_function`, `unknown_variable`, `call_to_handler`,
+`no_handler`, `unbalanced_recursion` and `nested_too_deeply`.
 
 ## What's proved, and what's tested
 
@@ -101,6 +129,18 @@ codes are `bad_syntax`, `duplicate_name`, `unknown_function`, `call_to_handler`,
   the source. Neither has a shorter path that would do.
 - Following `next` gives each report once, in the order of the source, and comes to an end.
 
+**Races,** for every program once it has been parsed, as far as the JSON of each page:
+
+- A race has a real call path from each of its two handlers to two accesses that conflict, with the
+  right names, priorities, kinds and lines, and each on its own side.
+- The preempted handler is unmasked at its access, and the other has a strictly higher priority.
+- Every access that races is listed, unless an earlier one with the same variable, body and kind is.
+  No two that are listed share all three.
+- The two handlers are the lowest and the highest that could be named, and a tie goes to the first in
+  the source. The preempting access is the first conflicting one that its handler reaches. Neither
+  side has a shorter path that would do.
+- Following `next` gives each race once, in the order of the source, and comes to an end.
+
 **Refusals,** for every program once it has been parsed:
 
 - If a program is accepted, no path from a handler comes to an unmask with no mask to match.
@@ -113,10 +153,11 @@ codes are `bad_syntax`, `duplicate_name`, `unknown_function`, `call_to_handler`,
 **Verdicts,** for every route that changes the store:
 
 - A submission has passed exactly when its project's baseline at that moment reports every function
-  that it reports. With no baseline, it has passed only if it has no reports. No two functions share
-  a name, so accepting one accepts no other in that program.
-- Its counts are those of its saved names, which are what the analysis finds in its saved source. The
-  pages hold just those names, or with `only_new` just the new ones.
+  that it reports, and for each of its races has one with the same variable, body and kind. With no
+  baseline, it has passed only if it has no reports and no races. No two bodies share a name, nor do
+  two variables, so accepting one report or race accepts no other in that program.
+- Its counts are those of its saved reports and races, which are what the analysis finds in its saved
+  source. The pages hold just those, or with `only_new` just the new ones.
 - A baseline can only be set to one of the member's submissions to the same project.
 - Submitting moves no baseline, a submission is never edited, and it's saved and removed together
   with its source.
@@ -135,8 +176,8 @@ request that runs out of time, either of which gets an error and no verdict.
 
 - In every analysis: that each function is worked out after its callees, and that what it's taken to
   do to the mask is what its body does. The proofs about masks rely on that.
-- On every request for reports: that the source still reports the saved names. That can only fail if
-  a release changes the analysis, and then the request gets 409 `checker_changed`.
+- On every request for reports or races: that the source still gives the ones that were saved. That
+  can only fail if a release changes the analysis, and then the request gets 409 `checker_changed`.
 - On every change: that a baseline's submission isn't deleted, and that the quotas are kept.
 
 ### Only tested
@@ -149,10 +190,13 @@ request that runs out of time, either of which gets an error and no verdict.
   than 64 bits can count.
 - That each route accepts a valid request, passes it on unchanged, and sends what the proved functions
   return for it.
+- That a program from before there were variables is read as it was, and that data saved then opens.
+- How long a verdict takes.
 - The size of a page, the list of submissions, accounts, keys, compression, and surviving a crash.
 
 The pages and refusals of 20,000 random programs, half of which may be recursive, are compared with
-a model that runs each handler, and so are the refusals of 400 large ones with a stray unmask. Random
-sequences of requests are compared with a model of the baselines, and other tests check that no reply
-to one member depends on what another has submitted or accepted. One script runs 4 MiB programs
-through the built server, and another tries the build step above on replies that aren't a verdict.
+a model that runs each handler. So are the races of 10,000 more, and the refusals of 400 large ones
+with a stray unmask. Random sequences of requests are compared with a model of the baselines, and
+other tests check that no reply to one member depends on what another has submitted or accepted. One
+script runs 4 MiB programs through the built server, with up to 540,000 races, and another tries the
+build step above on replies that aren't a verdict.
