@@ -2,7 +2,12 @@
 
 ## Open questions about the spec
 
-None.
+1. Should a rerun get the earlier submission back after the baseline has moved? The ticket makes no
+   exception, but then a build could pass with a report that's no longer accepted, or go on failing
+   for one that has been, against rule 6. So it's given back only if the same reports and races are
+   new now. Otherwise the rerun is saved with today's verdict, and gets 201. That includes a build
+   that still fails, but for other reports or races, since the old reply would name the wrong ones to
+   fix or accept.
 
 ## What must always hold
 
@@ -20,6 +25,8 @@ None.
 10. I'm told of every race, and each one that I'm shown is real: both paths lead to conflicting
     accesses, and the handler of strictly lower priority is unmasked at its access.
 11. A program that was accepted before variables were added is still accepted, with the same reports.
+12. Rerunning a build when nothing has changed saves nothing more.
+13. I'm never given back a submission of another program, commit or project.
 
 ## Other rules
 
@@ -65,9 +72,16 @@ None.
   preempted body and the same kind of preempted access.
 - A submission that was saved before variables were added has no races.
 - A submission's verdict is fixed when it's made, and doesn't change with the baseline.
+- A rerun has the same project, commit and program, byte for byte, as a submission that the member
+  still has, whenever that was saved. One with no commit is never a rerun.
+- A rerun gets 200 and the newest such submission that has the reports and races that it would have,
+  with the same ones new. That keeps its place in the list, and still names the baseline that it was
+  judged by. If there's none, the rerun is saved like any other submission.
+- A request that repeats an idempotency key is a retry, and not a rerun. It gets the first reply, even
+  if that submission has since been deleted or the baseline has moved.
 - Reports and races are worked out again from the saved source. If a later release would report other
   functions than the submission was judged by, asking for its reports gets 409 `checker_changed`. So
-  does asking for its races, if it would find other races.
+  does asking for its races, if it would find other races. Submitting it again then saves a new one.
 - An accepted report or race that's fixed and then comes back isn't new, unless the baseline moved in
   between.
 - A build script's key may move the baseline and delete submissions. So a script can move it after each
@@ -76,5 +90,5 @@ None.
 - A project's name is 1 to 100 ASCII letters, digits, `-` or `_`, and a commit is 1 to 200 bytes.
 - A program may be 4 MiB, and gets its verdict within a few seconds, however many races it has.
 - A member may keep 10,000 submissions, 1 GiB of source and 100 keys. Past those, a new one gets 409,
-  and nothing old is dropped.
+  and nothing old is dropped. Getting a submission back uses no quota.
 - Anyone who can reach the server may sign up. Deleting an account deletes all that it submitted.
