@@ -282,6 +282,126 @@ test "what was saved before there were races still works, and has none" {
   })
 }
 
+fn build(client: TestClient, commit: Str, source: Str = counter(), project: Str = "pump") -> Reply {
+  client.post("/submissions?project={project}&commit={commit}", source, :text)
+}
+
+fn is_saved(submission: Reply) -> Bool { submission.status() == 201 }
+
+fn gives_back(rerun: Reply, original: Reply) -> Bool {
+  rerun.status() == 200 and rerun.body == original.body
+}
+
+fn id_of(submission: Reply) -> Text { submission.text_at("id") }
+
+fn listed_ids(client: TestClient) -> List<Text> {
+  page = client.get("/submissions")
+  List.filled_by(page.int_at("submissions.size"), i => page.text_at("submissions.{i}.id"))
+}
+
+test "a rerun gets the earlier submission back, with any key and after a restart" {
+  with_server(() => {
+    ann = sign_up("ann")
+    script = script_with(new_key(ann))
+    first = build(script, "c1")
+    expect is_saved(first) and first.int_at("new_race_count") == 1 and not passed(first)
+
+    wait(1m)
+    expect gives_back(build(script, "c1"), first)
+    expect gives_back(build(script_with(new_key(ann)), "c1"), first)
+    kill()
+    start([])
+    expect gives_back(build(ann, "c1"), first)
+    expect listed_ids(ann) == [id_of(first)]
+  })
+}
+
+test "another commit, project or member isn't a rerun, and a rerun keeps its place in the list" {
+  with_server(() => {
+    ann = sign_up("ann")
+    (first, second) = (build(ann, "c1"), build(ann, "c2"))
+    expect is_saved(first) and is_saved(second) and gives_back(build(ann, "c1"), first)
+    expect listed_ids(ann) == [id_of(second), id_of(first)]
+    expect is_saved(build(ann, "c1", project: "valve"))
+    expect is_saved(build(sign_up("bo"), "c1"))
+  })
+}
+
+test "another program isn't a rerun, even if only a comment differs" {
+  (one, other) =
+    each((counter(), counter() + "\n# again"), (counter() + "\n# one", counter() + "\n# two"))
+
+  with_server(() => {
+    ann = sign_up("ann")
+    (first, second) = (build(ann, "c1", one), build(ann, "c1", other))
+    expect is_saved(first) and is_saved(second)
+    expect gives_back(build(ann, "c1", one), first) and gives_back(build(ann, "c1", other), second)
+  })
+}
+
+test "a submission with no commit is never a rerun" {
+  with_server(() => {
+    ann = sign_up("ann")
+    replies = [submit(ann, counter()), submit(ann, counter()), build(ann, ""), build(ann, "")]
+    expect replies.all(is_saved) and listed_ids(ann) == replies.map(id_of).reversed()
+  })
+}
+
+test "a deleted submission isn't given back" {
+  with_server(() => {
+    ann = sign_up("ann")
+    first = build(ann, "c1")
+    expect is_saved(first) and ann.delete("/submissions/{id_of(first)}").status() == 204
+    again = build(ann, "c1")
+    expect is_saved(again) and id_of(again) != id_of(first)
+  })
+}
+
+test "when identical submissions arrive at once, one is saved and the others get it back" {
+  with_server(() => {
+    ann = sign_up("ann")
+    replies = simulate(only: [], () => tasks.map_index(8, _ => build(ann, "c1")))
+    saved = replies.filter(is_saved)
+    expect saved.size == 1 and replies.count(reply => gives_back(reply, saved[0])) == 7
+    expect listed_ids(ann) == [id_of(saved[0])]
+  })
+}
+
+test "a rerun passes once it's accepted, and fails again once it no longer is" {
+  source = each(sharing(["log"]), counter())
+  with_server(() => {
+    ann = sign_up("ann")
+    failed = build(ann, "c1", source)
+    expect accept(ann, failed).status() == 200
+    accepted = build(ann, "c1", source)
+    expect is_saved(accepted) and passed(accepted)
+    expect gives_back(build(ann, "c1", source), accepted)
+    expect passed(build(ann, "c2", source))
+
+    expect ann.delete("/baselines/pump").status() == 204
+    expect gives_back(build(ann, "c1", source), failed)
+    again = build(ann, "c2", source)
+    expect is_saved(again) and not passed(again)
+  })
+}
+
+test "after the baseline has moved, a rerun is saved only if other reports or races are new" {
+  (both, one, other) = each(
+    (sharing(["log", "send"]), sharing(["log"]), sharing(["send"])),
+    (racing(["head", "tail"]), racing(["head"]), racing(["tail"])),
+  )
+
+  with_server(() => {
+    ann = sign_up("ann")
+    expect accept(ann, submit(ann, one)).status() == 200
+    first = build(ann, "c1", both)
+    expect accept(ann, submit(ann, one)).status() == 200
+    expect gives_back(build(ann, "c1", both), first)
+    expect accept(ann, submit(ann, other)).status() == 200
+    expect is_saved(build(ann, "c1", both))
+  })
+}
+
 test "a misused variable is refused with its line" {
   (source, code, line) = each(
     (counter(uart: "read tick"), "unknown_variable", 3),

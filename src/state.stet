@@ -1,4 +1,5 @@
 // The stored data, and the rules that every change to it follows.
+import sha256 { Sha256 }
 import server/private_rows { Private }
 import server/saved_state { Tx }
 import server/store
@@ -41,17 +42,53 @@ pub data Contents {
   new_races: List<Size> = [],  // The indexes of those that the baseline didn't have.
 }
 
+pub fn Contents.of(findings: Findings, new: [Text], new_races: [Size]) -> Contents {
+  Contents {
+    source: findings.source,
+    reported: findings.reported,
+    new,
+    races: findings.races,
+    new_races,
+  }
+}
+
+pub type Digest = [u8; 32]
+
+// Tells contents apart without reading them from the disk. It leaves out the reports and races
+// themselves, which follow from the source.
+pub fn Contents.digest(self) -> Digest {
+  var hash = Sha256()
+  hash.add(@source)
+  hash.add(@new.join(" "))
+  for index in @new_races { hash.add(u64(index).le_bytes()) }
+  hash.digest()
+}
+
 pub data Baseline { submission: Text }
 
 // A row's owner, and then its id or, for a baseline, its project.
 pub type RowKey = (Text, Text)
 
-pub data SubmissionIndexes { source_bytes: store.Index<Text> }
+pub data SubmissionIndexes {
+  source_bytes: store.Index<Text>,
+  commit: store.Index<(Text, Text)>,  // By owner, and then by commit.
+}
 
 pub SubmissionIndexes is store.Indexes<RowKey, Private<Submission>> {
   fn add_keys(edit self, key: RowKey, stored: Private<Submission>) {
     bytes = stored.read_for_index(@source_bytes).source_bytes
     @source_bytes.add_amount(key.0, bytes)
+    commit = copy stored.read_for_index(@commit).commit else return
+    @commit.add((key.0, commit))
+  }
+}
+
+pub data ContentsIndexes { digest: store.Index<(Text, Digest)> }
+
+pub ContentsIndexes is store.Indexes<RowKey, Private<Contents>> {
+  fn add_keys(edit self, key: RowKey, stored: Private<Contents>) {
+    digest = stored.read_for_index(@digest).digest()
+    @digest.add((key.0, digest))
   }
 }
 
@@ -70,7 +107,8 @@ pub type State {
   pub submissions: store.Table<RowKey, Private<Submission>, store.InMemory, SubmissionIndexes> =
     store.Table(),
   // Only `add_submission` adds to this, so its names are always what the analysis found.
-  pub readonly contents: store.Table<RowKey, Private<Contents>, store.OnDisk> = store.Table(),
+  pub readonly contents: store.Table<RowKey, Private<Contents>, store.OnDisk, ContentsIndexes> =
+    store.Table(),
   pub baselines: store.Table<RowKey, Private<Baseline>, store.InMemory, BaselineIndexes> =
     store.Table(),
 }
@@ -98,14 +136,7 @@ pub fn State.add_submission(
     and analysis.reports_just(saved.source, saved.reported)
     and analysis.races_just(saved.source, saved.races)
 
-  contents = Contents {
-    source: findings.source,
-    reported: findings.reported,
-    new,
-    races: findings.races,
-    new_races,
-  }
-
+  contents = Contents.of(findings, new, new_races)
   @submissions.insert(viewer.key(id), Private(viewer.member(), submission))
   @contents.insert(viewer.key(id), Private(viewer.member(), contents))
 }

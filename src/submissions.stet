@@ -9,6 +9,7 @@ import ./baselines
 import ./program { Refusal }
 import ./race_reports
 import ./reports
+import ./reruns
 import ./state { Commit, Contents, database, ProjectName, Submission }
 
 const max_source_bytes = 4 << 20
@@ -91,7 +92,6 @@ fn submit(caller: SignedIn<Text>, request: Request, origin: Origin, body: http.B
 
   database.write(request, caller, (state, tx) => {
     viewer = access.writer_for(tx)
-    id = tx.new_id()
     comparison = baselines.compare(state, viewer, origin.project, findings.reported, findings.races)
     submission = Submission {
       project: origin.project,
@@ -105,6 +105,13 @@ fn submit(caller: SignedIn<Text>, request: Request, origin: Origin, body: http.B
       new_race_count: comparison.new_races.size,
     }
 
+    // This is part of the change, so that only one of several identical requests is saved.
+    contents = Contents.of(findings, comparison.new, comparison.new_races)
+    if reruns.original_of(state, viewer, submission, contents) is some(original) {
+      return http.json_of(200, summary_of(original.id, original.submission))
+    }
+
+    id = tx.new_id()
     state.add_submission(viewer, id, submission, findings, comparison.new, comparison.new_races)
     Created(summary_of(id, submission)).respond()
   })
