@@ -429,13 +429,16 @@ test "a baseline belongs to one project of one member" {
 type Project = pump | fan
 data Shared { has_log: Bool, has_send: Bool, has_head: Bool, has_tail: Bool }
 
+type CommitName = c1 | c2
+data Build { project: Project, commit: CommitName?, parts: Shared }
+
 // A `u8` picks one of the submissions so far, even if it has been deleted.
-type Action = submit(Project, Shared) | accept(Project, u8) | clear(Project) | delete(u8) | crash
+type Action = submit(Build) | rerun(u8) | accept(Project, u8) | clear(Project) | delete(u8) | crash
 type Actions = List<Action> where it.size <= 20
 
 data Kept {
   id: Text,
-  project: Project,
+  build: Build,
   summary: Text,
   names: List<Text>,
   new: List<Text>,
@@ -443,7 +446,12 @@ data Kept {
   new_variables: List<Text>,
 }
 
-type Model { ids: List<Text> = [], kept: List<Kept> = [], baselines: Map<Project, Kept> = Map() }
+type Model {
+  ids: List<Text> = [],
+  builds: List<Build> = [],
+  kept: List<Kept> = [],
+  baselines: Map<Project, Kept> = Map(),
+}
 
 fn Model.pick(self, number: u8) -> Text {
   if @ids.is_empty() { "none" } else { @ids[Int(number) % @ids.size] }
@@ -451,7 +459,8 @@ fn Model.pick(self, number: u8) -> Text {
 
 fn Model.act(edit self, client: TestClient, action: Action) {
   match action {
-    :submit(project, parts) => {
+    :submit(sent) => {
+      Build { project, commit, parts } = sent
       var names = List<Text>()
       if parts.has_log { names.push("log") }
       if parts.has_send { names.push("send") }
@@ -463,7 +472,16 @@ fn Model.act(edit self, client: TestClient, action: Action) {
       new_variables = variables.filter(name => baseline?.variables.has(name) != true)
 
       source = sharing(names) + racing(variables)
-      reply = client.post("/submissions?project={project.name}", source, :text)
+      query = "?project={project.name}" + (commit.map(it => "&commit={it.name}") else "")
+      reply = client.post("/submissions{query}", source, :text)
+      original = @kept.last_where(
+        it => it.build == sent and it.new == new and it.new_variables == new_variables
+      )
+      if commit is not none and original is some(earlier) {
+        expect reply.status() == 200 and reply.body == earlier.summary
+        return
+      }
+
       expect reply.status() == 201
         and passed(reply) == (new.is_empty() and new_variables.is_empty())
       expect race_counts(reply) == (variables.size, new_variables.size)
@@ -472,15 +490,25 @@ fn Model.act(edit self, client: TestClient, action: Action) {
       expect reply.json_at("baseline") == (baseline.map(it => json.quote(it.id)) else "null")
       id = reply.text_at("id")
       @ids.push(id)
-      @kept.push(Kept { id, project, summary: reply.body, names, new, variables, new_variables })
+      @builds.push(sent)
+      @kept.push(Kept {
+        id,
+        build: sent,
+        summary: reply.body,
+        names,
+        new,
+        variables,
+        new_variables,
+      })
     }
+    :rerun(number) => @act(client, :submit(copy @builds[Int(number) % @builds.size]))
     :accept(project, number) => {
       id = @pick(number)
       status = client.put("/baselines/{project.name}", json.object().put("submission", id).finish())
         .status()
       match @kept.first_where(it => it.id == id) {
         none => expect status == 404
-        some(chosen) if chosen.project != project => expect status == 409
+        some(chosen) if chosen.build.project != project => expect status == 409
         some(chosen) => {
           expect status == 200
           @baselines[project] = chosen
@@ -522,17 +550,12 @@ test "verdicts, baselines and reports agree with a plain model" (actions: Action
     var model = Model {}
 
     // Starting with a baseline makes the interesting cases common.
-    model.act(ann, :submit(:pump, Shared {
-      has_log: true,
-      has_send: false,
-      has_head: false,
-      has_tail: true,
-    }))
-
+    parts = Shared { has_log: true, has_send: false, has_head: false, has_tail: true }
+    model.act(ann, :submit(Build { project: :pump, commit: :c1, parts }))
     model.act(ann, :accept(:pump, 0))
     for action in actions { model.act(ann, action) }
 
-    expect ann.get("/submissions").int_at("submissions.size") == model.kept.size
+    expect listed_ids(ann) == model.kept.map(it => copy it.id).reversed()
     for Kept { id, summary, names, new, variables, new_variables, .. } in model.kept {
       expect ann.get("/submissions/{id}").body == summary
       expect reported_in(ann.get("/submissions/{id}/reports")) == names
@@ -554,6 +577,23 @@ test "a submission that races with a new baseline is judged by the one that it n
 
     for reply in [replies[0], replies[2]] {
       expect passed(reply) == (reply.json_at("baseline") != "null")
+    }
+  })
+}
+
+test "a rerun that races with a deletion gets the submission back, or is saved anew" {
+  with_server(() => {
+    ann = sign_up("ann")
+    first = build(ann, "c1")
+    replies = simulate(only: [], () => tasks.map_index(2, i => {
+      if i == 0 { ann.delete("/submissions/{id_of(first)}") } else { build(ann, "c1") }
+    }))
+
+    expect replies[0].status() == 204
+    if is_saved(replies[1]) {
+      expect listed_ids(ann) == [id_of(replies[1])]
+    } else {
+      expect gives_back(replies[1], first) and listed_ids(ann).is_empty()
     }
   })
 }
@@ -650,6 +690,30 @@ test "whatever fails, an acknowledged submission is kept and a retry doesn't sav
   })
 }
 
+test "whatever fails, a rerun is saved once, and what it gets back is kept" {
+  with_server(() => {
+    ann = sign_up("ann")
+    replies = simulate(() => tasks.map_index(3, _ => build(ann, "c1")))
+    last = build(ann, "c1")
+    expect listed_ids(ann) == [id_of(last)]
+    for reply in replies {
+      if reply.end is :status(200 | 201) { expect gives_back(last, reply) }
+    }
+  })
+}
+
+test "a retry with the same idempotency key gets the first reply, and isn't a rerun" {
+  with_server(() => {
+    ann = sign_up("ann")
+    (one, other) =
+      (ann.with_header("idempotency-key", "1"), ann.with_header("idempotency-key", "2"))
+    first = build(one, "c1")
+    expect is_saved(first) and is_saved(build(one, "c1")) and gives_back(build(other, "c1"), first)
+    expect ann.delete("/submissions/{id_of(first)}").status() == 204
+    expect gives_back(build(other, "c1"), first) and listed_ids(ann).is_empty()
+  })
+}
+
 // The next three tests find each route by themselves, and copy these requests.
 fn set_up_customer(name: Str) -> Customer {
   (owner, spare) = (sign_up(name), log_in(name))
@@ -684,6 +748,16 @@ test "nobody else can tell that Ann has submitted a program" {
     _ = worlds.secretly(owner: ann, outsiders: [bo, anonymous()], () => submit(ann, sharing([
       "secret",
     ])))
+  })
+}
+
+test "nobody else can tell that Ann has built the same commit and program as they do" {
+  two_worlds.run(with_server, worlds => {
+    (ann, bo) = (set_up_customer("ann").people[0], set_up_customer("bo").people[0])
+    expect is_saved(build(bo, "c1", safe_program))
+    _ = worlds.secretly(owner: ann, outsiders: [bo, anonymous()], () => build(ann, "c1"))
+    first = build(bo, "c1")
+    expect is_saved(first) and gives_back(build(bo, "c1"), first)
   })
 }
 
