@@ -253,6 +253,16 @@ test "a build with a new race keeps failing until it's fixed or accepted" {
   })
 }
 
+fn with_saved_data(gzipped: [(Str, [u8])], scenario: fn()) {
+  files = gzipped.map(
+    ((name, packed)) => (
+      "data/{name.trim_suffix(".gz")}",
+      gzip.decompress(packed, max_output: 1 << 20),
+    )
+  )
+  scenarios.run(main, files: files.map(file => (file.0[..], file.1[..])), scenario)
+}
+
 // The data folder that the last release without races left, gzipped and without its spare room. Ann
 // had made this key, submitted the program below with it, and made that her baseline. A scene can't
 // check a real password hash, so she doesn't log in.
@@ -262,13 +272,7 @@ const old_key = "key_27fc07ee09355a863a10374d16141cba"
 test "what was saved before there were races still works, and has none" {
   source =
     `handler a priority 1 { call write } handler b priority 2 { call write } function write { }`
-  files = old_data.map(
-    ((name, packed)) => (
-      "data/{name.trim_suffix(".gz")}",
-      gzip.decompress(packed, max_output: 1 << 20),
-    )
-  )
-  scenarios.run(main, files: files.map(file => (file.0[..], file.1[..])), () => {
+  with_saved_data(old_data, () => {
     script = as_user("script").with_header("authorization", "Bearer {old_key}")
     id = script.get("/baselines/pump").text_at("submission")
     saved = script.get("/submissions/{id}")
@@ -364,6 +368,25 @@ test "when identical submissions arrive at once, one is saved and the others get
     saved = replies.filter(is_saved)
     expect saved.size == 1 and replies.count(reply => gives_back(reply, saved[0])) == 7
     expect listed_ids(ann) == [id_of(saved[0])]
+  })
+}
+
+// The data folder that the last release to save reruns left, made as `old_data` was. This key had
+// submitted `counter()` twice, as commit c1.
+const duplicated_data = embed "../test/before_reruns/"
+const duplicating_key = "key_7c825e56272d0cf88cbb547e686cadca"
+
+test "of the duplicates that an earlier release saved, a rerun gets the newest that's left" {
+  with_saved_data(duplicated_data, () => {
+    script = as_user("script").with_header("authorization", "Bearer {duplicating_key}")
+    ids = listed_ids(script)
+    expect ids.size == 2
+    (newer, older) = (script.get("/submissions/{ids[0]}"), script.get("/submissions/{ids[1]}"))
+    expect newer.text_at("submitted_at") > older.text_at("submitted_at")
+
+    expect gives_back(build(script, "c1"), newer) and listed_ids(script) == ids
+    expect script.delete("/submissions/{id_of(newer)}").status() == 204
+    expect gives_back(build(script, "c1"), older)
   })
 }
 

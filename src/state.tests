@@ -1,5 +1,6 @@
 // These tests break each rule in `State.rules` on purpose. The routes never do, so nothing else
 // would notice if a rule were weakened or removed.
+import ./reruns
 
 // Returns the first rule that `user_id` breaks by this edit, starting from a State in which Ann has
 // one submission. A bad edit often breaks several, so the tests say which they expect.
@@ -128,4 +129,24 @@ test "a removed member's rows are deleted, and nobody else's are" {
   expect state.submissions.all().keys() == [("bo", "0")]
   expect state.contents.all().keys() == [("bo", "0")]
   expect state.baselines.all().keys() == [("bo", "pump")]
+}
+
+// Otherwise submitting again would be no cure for `checker_changed`. No route can show this, since
+// it takes two releases.
+test "a submission isn't given back if the checker now finds other reports or races" {
+  viewer = access.writer_for(saved_state.fake_tx("ann", Moment.epoch()))
+  submission = Submission { ..sample(), commit: "c1" }
+  saved = Contents { source: [1], reported: ["log"], new: [] }
+  var state = State {}
+  state.submissions.put(("ann", "0"), Private("ann", submission))
+  state.contents.put(("ann", "0"), Private("ann", saved))
+  expect reruns.original_of(state, viewer, submission, saved)?.id == "0"
+
+  races = RaceNames {
+    names: ["x", "log"],
+    entries: [race_names.Entry { variable: 0, inside: 1, kind: :write }],
+  }
+
+  found = each(Contents { ..saved, reported: ["send"] }, Contents { ..saved, races })
+  expect reruns.original_of(state, viewer, submission, found) is none
 }
