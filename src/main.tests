@@ -371,6 +371,18 @@ test "when identical submissions arrive at once, one is saved and the others get
   })
 }
 
+// test/run.stet fills the other quota, of 1 GiB.
+test "a rerun gets its submission back when the quota is full" {
+  set_time_limit(5m)
+  with_server(() => {
+    ann = sign_up("ann")
+    first = build(ann, "c1")
+    for _ in 1..10_000 { expect is_saved(submit(ann, counter())) }
+    expect gives_back(build(ann, "c1"), first)
+    expect build(ann, "c2").status() == 409
+  })
+}
+
 // The data folder that the last release to save reruns left, made as `old_data` was. This key had
 // submitted `counter()` twice, as commit c1.
 const duplicated_data = embed "../test/before_reruns/"

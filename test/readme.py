@@ -27,8 +27,11 @@ server = http.server.HTTPServer(("127.0.0.1", int(os.environ["PORT"])), Stub)
 threading.Thread(target=server.serve_forever, daemon=True).start()
 
 passed = (201, b'{"passed": true}')
+passed_before = (200, b'{"passed": true}')
 others = [
+    passed_before,
     (201, b'{"passed": false}'),
+    (200, b'{"passed": false}'),
     (422, b'{"error": "unmatched_unmask"}'),
     (504, b"<html>Gateway Timeout</html>"),
     (502, b""),
@@ -39,5 +42,5 @@ for other in others:
     # Each follows a build that passed, and left its result behind.
     for server.reply in [passed, other]:
         build = subprocess.run(["sh", "-c", step], env={**os.environ, "KEY": "key"}, timeout=60)
-        if (build.returncode == 0) != (server.reply == passed):
+        if (build.returncode == 0) != (server.reply in [passed, passed_before]):
             sys.exit(f"the build step exited with {build.returncode} for {server.reply}")

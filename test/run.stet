@@ -130,6 +130,34 @@ fn check_races(api: web.Client, racy: Racy) {
   if not again.passed or not new.races.is_empty() { panic("an accepted race is still new") }
 }
 
+// Returns the status, and the id of the submission if there's one.
+fn build_in_time(api: web.Client, commit: Str, source: Str) -> (Int, Text?) {
+  request = web.Request { method: "POST", body: :bytes("text/plain", copy source.bytes) }
+  started = Clock.monotonic()
+  :response(reply) =
+    api.send("/submissions?project=pump&commit={commit}", request) else panic("no response came")
+  if Clock.monotonic() - started > 5s { panic("a verdict took more than a few seconds") }
+  (reply.status, if reply.status < 300 { json.decode<Summary>(reply.body).id } else { none })
+}
+
+// Fills a new member's quota with programs that only their last bytes tell apart, all of one
+// commit, and reruns the oldest. That one has the most races, so it's the slowest to compare.
+fn check_reruns(api: web.Client) {
+  oldest = most_races().source.pad_end(max_source_bytes)
+  (status, id) = build_in_time(api, "c1", oldest)
+  if status != 201 { panic("the first build wasn't saved") }
+
+  start = `handler h priority 1 { } #`.pad_end(max_source_bytes - 3)
+  for n in 1..256 {
+    if build_in_time(api, "c1", start + n.zero_pad(3)).0 != 201 { panic("a program wasn't saved") }
+  }
+
+  if build_in_time(api, "c1", oldest) != (200, id) { panic("the rerun wasn't given back") }
+  for (commit, source) in [("c2", copy oldest), ("c1", start + "256")] {
+    if build_in_time(api, commit, source).0 != 409 { panic("the quota should be full") }
+  }
+}
+
 // Checks that a page has the reports of `first` and the functions after it, with their whole paths.
 fn check_page(page: Page, first: Int) {
   if page.reports.is_empty() { panic("a page is empty") }
@@ -189,6 +217,10 @@ fn main() {
   for racy in [most_races(), races_in_a_long_name(), longest_racing_chain()] {
     check_races(api, racy)
   }
+
+  other = api.post_json<Joined>("/join", json.encode(Login { name: "bo", password })).token
+  api.auth = web.bearer_from_secret(copy other, url)
+  check_reruns(api)
 
   // On Windows, :term is a kill.
   stopped = exec.stop(server, :term, 10s)
