@@ -1,10 +1,12 @@
 // Proves that what a member looks up doesn't depend on anyone else's rows. Nothing calls this code.
 // - It trusts each handler to pass the real caller as the viewer.
-// - It leaves out the list of submissions, the quotas and timing. src/main.tests tries the list.
+// - It leaves out the list of submissions, the indexes that say which ones a rerun may duplicate,
+//   the quotas and timing. src/main.tests tries the first two.
 import error
 import ./access { Viewer }
 import ./baselines { Comparison }
 import ./race_names { RaceNames }
+import ./reruns
 import ./state { Baseline, Contents, RowKey, State, Submission }
 
 // Each way that a route looks up a row. Add a case for each new one.
@@ -13,12 +15,14 @@ pub type Lookup =
   | contents(Text)
   | baseline(Text)
   | comparison(Text, List<Text>, RaceNames)
+  | duplicate(Text, Submission, Contents)
 
 type Answer =
   | submission(Submission)
   | contents(Contents)
   | baseline(Baseline?)
   | comparison(Comparison)
+  | duplicate(Bool)
   | refused(error.Error)
 
 fn look_up(state: State, viewer: Viewer, lookup: Lookup) -> Answer {
@@ -28,6 +32,8 @@ fn look_up(state: State, viewer: Viewer, lookup: Lookup) -> Answer {
     :baseline(project) => :baseline(access.baseline(state, viewer, project))
     :comparison(project, names, races) =>
       :comparison(baselines.compare(state, viewer, project, names, races))
+    :duplicate(id, submission, contents) =>
+      :duplicate(reruns.duplicates(state, viewer, id, submission, contents))
   }
 }
 

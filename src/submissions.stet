@@ -2,15 +2,17 @@
 import error
 import json { Json }
 import server/http { Created, Reply, Request, Response, SignedIn }
+import server/saved_state { Tx }
 import server/verbs { Verbs }
-import ./access
+import ./access { Viewer }
 import ./analysis { Findings }
 import ./baselines
 import ./program { Refusal }
 import ./race_reports
 import ./reports
 import ./reruns
-import ./state { Commit, Contents, database, ProjectName, Submission }
+import ./state { Commit, Contents, database, ProjectName, State, Submission }
+import ./verdicts
 
 const max_source_bytes = 4 << 20
 const page_bytes = 8 << 20
@@ -48,6 +50,8 @@ data Summary {
 Summary is Json { writes_null = true }
 
 fn summary_of(id: Str, submission: Submission) -> Summary {
+  claim result.id == id and result.project == submission.project
+  claim result.commit == submission.commit
   claim result.passed == submission.has_passed() and result.baseline == submission.baseline
   claim result.report_count == submission.report_count
   claim result.new_report_count == submission.new_report_count
@@ -91,30 +95,52 @@ fn submit(caller: SignedIn<Text>, request: Request, origin: Origin, body: http.B
   }
 
   database.write(request, caller, (state, tx) => {
-    viewer = access.writer_for(tx)
-    comparison = baselines.compare(state, viewer, origin.project, findings.reported, findings.races)
-    submission = Submission {
-      project: origin.project,
-      commit: origin.commit,
-      submitted_at: tx.now,
-      source_bytes: findings.source.size,
-      report_count: findings.reported.size,
-      baseline: comparison.baseline,
-      new_report_count: comparison.new.size,
-      race_count: findings.races.entries.size,
-      new_race_count: comparison.new_races.size,
+    match save_or_give_back(edit state, edit tx, access.writer_for(tx), origin, findings) {
+      :saved(id, submission) => Created(summary_of(id, submission)).respond()
+      :given_back(id, submission) => http.json_of(200, summary_of(id, submission))
     }
-
-    // This is part of the change, so that only one of several identical requests is saved.
-    contents = Contents.of(findings, comparison.new, comparison.new_races)
-    if reruns.original_of(state, viewer, submission, contents) is some(original) {
-      return http.json_of(200, summary_of(original.id, original.submission))
-    }
-
-    id = tx.new_id()
-    state.add_submission(viewer, id, submission, findings, comparison.new, comparison.new_races)
-    Created(summary_of(id, submission)).respond()
   })
+}
+
+type Submitted = saved(Text, Submission) | given_back(Text, Submission)
+
+// This is one change, so that only one of several identical requests is saved.
+fn save_or_give_back(
+  edit state: State,
+  edit tx: Tx,
+  viewer: Viewer,
+  origin: Origin,
+  findings: Findings,
+) -> Submitted {
+  claim if succeeds and result is :given_back(id, submission) {
+    identical(state, old state)
+      and origin.commit is not none
+      and submission.commit == origin.commit
+      and submission.project == origin.project
+      and verdicts.still_stands(old state, viewer, id, submission, findings.source)
+  }
+
+  comparison = baselines.compare(state, viewer, origin.project, findings.reported, findings.races)
+  submission = Submission {
+    project: origin.project,
+    commit: origin.commit,
+    submitted_at: tx.now,
+    source_bytes: findings.source.size,
+    report_count: findings.reported.size,
+    baseline: comparison.baseline,
+    new_report_count: comparison.new.size,
+    race_count: findings.races.entries.size,
+    new_race_count: comparison.new_races.size,
+  }
+
+  contents = Contents.of(findings, comparison.new, comparison.new_races)
+  if reruns.original_of(state, viewer, submission, contents) is some(original) {
+    return :given_back(original.id, original.submission)
+  }
+
+  id = tx.new_id()
+  state.add_submission(viewer, id, submission, findings, comparison.new, comparison.new_races)
+  :saved(id, submission)
 }
 
 fn show(caller: SignedIn<Text>, request: Request, id: Str) -> Summary {

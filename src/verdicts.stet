@@ -1,6 +1,8 @@
-// What has to be true of a submission when it's saved. `State.rules` has it proved for every route.
-// It doesn't run, since other writers would wait while it went through all the names again.
+// What has to be true of a submission when it's saved, which `State.rules` has proved for every
+// route, and when it's given back. It doesn't run, since other writers would wait while it went
+// through all the names again.
 import ./access { Viewer }
+import ./analysis
 import ./race_names { RaceNames }
 import ./state { Contents, RowKey, State, Submission }
 
@@ -14,6 +16,30 @@ pub spec fn are_right(before: State, after: State, viewer: Viewer) -> Bool {
         and follows_baseline(submission, contents, before, viewer)
     }
   }
+}
+
+// The viewer has this submission, of this source, and its verdict is the one that the source would
+// get now. It may name an earlier baseline.
+pub spec fn still_stands(
+  state: State,
+  viewer: Viewer,
+  id: Text,
+  submission: Submission,
+  source: [u8],
+) -> Bool {
+  baseline = baseline_of(state, viewer, submission.project)
+  state.submissions.row((viewer.member(), id)) is some(row)
+    and access.open(viewer, row) == submission
+    and contents_at(state, viewer, (viewer.member(), id)) is some(contents)
+    and contents.source == source
+    and analysis.reports_just(source, contents.reported)
+    and analysis.races_just(source, contents.races)
+    and counts_match(submission, contents)
+    and follows_baseline(Submission { ..submission, baseline }, contents, state, viewer)
+}
+
+spec fn baseline_of(state: State, viewer: Viewer, project: Text) -> Text? {
+  access.open(viewer, try state.baselines.row((viewer.member(), project)))?.submission
 }
 
 spec fn contents_at(state: State, viewer: Viewer, key: RowKey) -> Contents? {
