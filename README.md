@@ -27,7 +27,19 @@ curl -s "$URL/submissions?project=pump&commit=9f2c" --oauth2-bearer "$KEY" \
   jq -en input.passed result.json  # With `input`, an empty reply fails too.
 ```
 
-See why, and then either fix the program or accept its reports and races as the project's baseline:
+A verdict comes with 201 or 200, so have your script take either, and go by `passed`:
+
+- **201** means that a new submission was saved.
+- **200** means that this was a rerun, and nothing was saved. You already have a submission with the
+  same project, `commit` and program, byte for byte, and this is its summary, with its `id`,
+  `submitted_at` and `baseline`. If several would do, it's the newest. That uses no quota.
+
+A submission with no `commit` is never a rerun. Nor is an old verdict given back once it's out of
+date: if the baseline has moved so that other reports or races are new, the rerun is saved, and
+gets 201. So a build that failed passes when you accept it and run it again.
+
+See why a build failed, and then either fix the program or accept its reports and races as the
+project's baseline:
 
 ```sh
 ID=$(jq -r .id result.json)
@@ -98,7 +110,7 @@ Send a session's token or a key as a bearer token. Each member sees only their o
 
 | Route | What it does |
 |-|-|
-| `POST /submissions?project=&commit=` | Analyzes the body, and returns a summary: `id`, `project`, `commit`, `submitted_at`, `baseline`, `report_count`, `new_report_count`, `race_count`, `new_race_count` and `passed`. `commit` is optional |
+| `POST /submissions?project=&commit=` | Analyzes the body, and returns a summary: `id`, `project`, `commit`, `submitted_at`, `baseline`, `report_count`, `new_report_count`, `race_count`, `new_race_count` and `passed`. `commit` is optional. The status is 201, or 200 for a rerun that gets an earlier submission back |
 | `GET /submissions?project=&limit=&from=` | Lists summaries, newest first. All three are optional |
 | `GET`, `DELETE /submissions/:id` | Shows a summary, or deletes the submission |
 | `GET /submissions/:id/reports?only_new=&from=` | Sends reports in pages of about 8 MiB, gzipped if the client accepts that |
@@ -162,12 +174,23 @@ codes are `bad_syntax`, `duplicate_name`, `unknown_function`, `unknown_variable`
 - Submitting moves no baseline, a submission is never edited, and it's saved and removed together
   with its source.
 
+**Reruns,** whenever a submission is given back:
+
+- It's one that the member still has, with the same project, commit and program, byte for byte. A
+  submission with no commit never gets one back.
+- Its reports, its races, which of them are new and whether it passed are what the program would get
+  now, from the project's baseline at that moment.
+- No submission or baseline is added or changed.
+
+That a rerun does get one back, and that it's the newest, is only tested.
+
 **Privacy,** if sign-in is right and each handler passes on its real caller:
 
 - A change touches only its member's rows, and a saved row can only be opened for its owner.
-- Looking up a submission, its source or a baseline, and comparing with a baseline, give the same
-  answer or refusal whatever other members have saved. This leaves out the list of submissions, the
-  quotas and timing. An id shows when it was made.
+- Looking up a submission, its source or a baseline, and comparing with a baseline or an earlier
+  submission, give the same answer or refusal whatever other members have saved. This leaves out the
+  list of submissions, finding which ones to compare a rerun with, the quotas and timing. An id shows
+  when it was made.
 
 The proofs trust Stet's store. They're about calls that return, so they don't rule out a panic or a
 request that runs out of time, either of which gets an error and no verdict.
@@ -191,12 +214,14 @@ request that runs out of time, either of which gets an error and no verdict.
 - That each route accepts a valid request, passes it on unchanged, and sends what the proved functions
   return for it.
 - That a program from before there were variables is read as it was, and that data saved then opens.
+- That a rerun finds its earlier submission: after a restart, with a full quota, among identical
+  requests that arrive at once, and in data from before reruns were given back.
 - How long a verdict takes.
 - The size of a page, the list of submissions, accounts, keys, compression, and surviving a crash.
 
 The pages and refusals of 20,000 random programs, half of which may be recursive, are compared with
 a model that runs each handler. So are the races of 10,000 more, and the refusals of 400 large ones
-with a stray unmask. Random sequences of requests are compared with a model of the baselines, and
-other tests check that no reply to one member depends on what another has submitted or accepted. One
-script runs 4 MiB programs through the built server, with up to 540,000 races, and another tries the
-build step above on replies that aren't a verdict.
+with a stray unmask. Random sequences of requests are compared with a model of baselines and
+reruns, and other tests check that no reply to one member depends on what another has submitted or
+accepted. One script runs 4 MiB programs through the built server, with up to 540,000 races, and
+reruns one among 1 GiB of others. Another tries the build step above on replies that aren't a verdict.
