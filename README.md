@@ -38,6 +38,9 @@ A submission with no `commit` is never a rerun. Nor is an old verdict given back
 date: if the baseline has moved so that other reports or races are new, the rerun is saved, and
 gets 201. So a build that failed passes when you accept it and run it again.
 
+If your script sends an `idempotency-key` header, give each run a new one. A request that repeats a
+key gets the first reply, even if that verdict is out of date or its submission has been deleted.
+
 See why a build failed, and then either fix the program or accept its reports and races as the
 project's baseline:
 
@@ -129,71 +132,86 @@ codes are `bad_syntax`, `duplicate_name`, `unknown_function`, `unknown_variable`
 
 ### Proved
 
-**Reports,** for every program once it has been parsed, as far as the JSON of each page:
+All of these proofs have the same limits:
+
+- They start once a program has been parsed. Reading its text, matching up its names and counting its
+  lines are only tested.
+- They take a recursive call to return, and to leave the mask as it was.
+- They stop short of HTTP. That a route passes on what you sent, and replies with the proved answer,
+  is only tested.
+- They trust Stet's store. They don't rule out a panic or a request that runs out of time, either of
+  which gets an error and no verdict.
+
+**Reports**
 
 - A report has a real call path from each of its two handlers, with the right names, priorities and
-  lines, and each path on its own side.
+  lines. `preempted` and `preempting` are never swapped.
 - Interrupts are unmasked at the end of the lower handler's path, so a function that is reached only
   with interrupts masked is never reported.
 - The preempting handler is a different one, of strictly higher priority.
 - Every function that has two such paths is reported.
-- The two handlers are the lowest and the highest that could be named, and a tie goes to the first in
-  the source. Neither has a shorter path that would do.
+- Of the handlers that could be named, these two have the lowest and the highest priority. A tie goes
+  to the first in the source. Neither has a shorter path that would do.
 - Following `next` gives each report once, in the order of the source, and comes to an end.
 
-**Races,** for every program once it has been parsed, as far as the JSON of each page:
+**Races**
 
 - A race has a real call path from each of its two handlers to two accesses that conflict, with the
-  right names, priorities, kinds and lines, and each on its own side.
+  right names, priorities, kinds and lines. `preempted` and `preempting` are never swapped.
 - The preempted handler is unmasked at its access, and the other has a strictly higher priority.
 - Every access that races is listed, unless an earlier one with the same variable, body and kind is.
   No two that are listed share all three.
-- The two handlers are the lowest and the highest that could be named, and a tie goes to the first in
-  the source. The preempting access is the first conflicting one that its handler reaches. Neither
-  side has a shorter path that would do.
+- The two handlers and their paths are chosen as for a report. If the higher one reaches several
+  conflicting accesses, you're shown the first in the source, which may not be the first to run.
 - Following `next` gives each race once, in the order of the source, and comes to an end.
 
-**Refusals,** for every program once it has been parsed:
+**Refusals about masks**
 
-- If a program is accepted, no path from a handler comes to an unmask with no mask to match.
-- A program is only refused for a fault that it has, on the line that's named. `unmatched_unmask`
-  names an unmask that a real path reaches with no mask left, from a handler or from a function that
-  nothing calls. A call of a recursive function counts as leaving the mask as it was.
-- Breaking the rule on recursion, or the limit on depth in NOTES.md, counts as a fault. So the proof
-  doesn't say that an unmatched unmask is the fault that's named.
+- If a path from a handler comes to an unmask with no mask to match, the program is refused.
+- A program is only refused for a fault that it has, on the line that's named. The faults are an
+  unmatched unmask, breaking the rule on recursion, and passing the limit on depth in NOTES.md.
+- `unmatched_unmask` names an unmask that a real path reaches with no mask left, from a handler or from
+  a function that nothing calls.
 
-**Verdicts,** for every route that changes the store:
+If a program has several faults, it isn't proved that you're told of the unmatched unmask.
 
-- A submission has passed exactly when its project's baseline at that moment reports every function
-  that it reports, and for each of its races has one with the same variable, body and kind. With no
-  baseline, it has passed only if it has no reports and no races. No two bodies share a name, nor do
-  two variables, so accepting one report or race accepts no other in that program.
-- Its counts are those of its saved reports and races, which are what the analysis finds in its saved
-  source. The pages hold just those, or with `only_new` just the new ones.
-- A baseline can only be set to one of the member's submissions to the same project.
-- Submitting moves no baseline, a submission is never edited, and it's saved and removed together
-  with its source.
+**Saved verdicts**
+
+- A submission passes exactly when its project's baseline, at that moment, has all of its reports and
+  races. With no baseline, it passes only if it has none.
+- A report is matched by its function's name, and a race by its variable, body and kind, even if the
+  handlers or paths have changed. No two bodies in a program share a name, nor do two variables.
+- A submission's counts are those of the reports and races in its saved program. Its pages hold just
+  those, or with `only_new` just the new ones.
+- A baseline can only be set to one of your own submissions to the same project.
+- Submitting moves no baseline. A submission is never edited, and it's saved and removed together with
+  its program.
+
+That a 201 has saved your program under your project and commit, and that its reply has the saved
+verdict, is only tested.
 
 **Reruns,** whenever a submission is given back:
 
-- It's one that the member still has, with the same project, commit and program, byte for byte. A
-  submission with no commit never gets one back.
+- It's one that you still have, with the same project, commit and program, byte for byte. A submission
+  with no commit never gets one back.
 - Its reports, its races, which of them are new and whether it passed are what the program would get
-  now, from the project's baseline at that moment.
+  now, from the project's current baseline.
 - No submission or baseline is added or changed.
 
-That a rerun does get one back, and that it's the newest, is only tested.
+That a rerun does get one back, and that it's the newest, is only tested. These rules don't cover a
+request that repeats an `idempotency-key`, which just gets its first reply again.
 
-**Privacy,** if sign-in is right and each handler passes on its real caller:
+**Privacy,** if sign-in is right and each route passes on its real caller:
 
-- A change touches only its member's rows, and a saved row can only be opened for its owner.
-- Looking up a submission, its source or a baseline, and comparing with a baseline or an earlier
-  submission, give the same answer or refusal whatever other members have saved. This leaves out the
-  list of submissions, finding which ones to compare a rerun with, the quotas and timing. An id shows
-  when it was made.
+- Nobody else can change or delete your submissions, programs or baselines.
+- The server opens them for no other member. That it doesn't pass on what it has read is only tested.
+- What other members have saved makes no difference when the server looks up one of your submissions,
+  programs or baselines, or compares a program with one.
 
-The proofs trust Stet's store. They're about calls that return, so they don't rule out a panic or a
-request that runs out of time, either of which gets an error and no verdict.
+That leaves out accounts and keys, the list of submissions, the search for a rerun's earlier
+submission, the quotas and timing. Nor is it proved that your ids, project names, commits and
+programs' sizes and hashes stay private, since any of the server's code can look those up. An id
+shows when it was made.
 
 ### Checked at run time
 
@@ -211,8 +229,7 @@ request that runs out of time, either of which gets an error and no verdict.
 - That an unmatched unmask is refused in a function that nothing calls.
 - Which functions are recursive, and the refusal of a program whose masks or unmasks add up to more
   than 64 bits can count.
-- That each route accepts a valid request, passes it on unchanged, and sends what the proved functions
-  return for it.
+- That each route accepts a valid request, passes it on unchanged, and sends the proved answer.
 - That a program from before there were variables is read as it was, and that data saved then opens.
 - That a rerun finds its earlier submission: after a restart, with a full quota, among identical
   requests that arrive at once, and in data from before reruns were given back.
