@@ -66,3 +66,58 @@ All of it was against the built server.
 - 20 kills or stops while eight clients submitted, which lost and duplicated nothing. A second server on
   the same data, and data files that were halved or removed, after which it either refused to start or
   had every submission. Both old data folders, through a link.
+
+## 2027-01-07, of 8da2b48
+
+The code is the same as above, and I looked where that review didn't. I found no new bug.
+
+### For the owner to decide
+
+I tried each of these, and none is in the list above. README.md or NOTES.md allows the first four.
+
+1. **A race that was fixed can come back, and the build passes.** Accept A. Put `mask` and `unmask`
+   around `call tick`, which passes with no races. Submit A as a later commit, and it gets
+   `passed: true` with `race_count` 1. A script can avoid that by moving the baseline after each passing
+   build, but README.md's doesn't. Should it, or should a fix drop what was accepted?
+2. **A forgotten `unmask` hides a race, with no warning.** In A, change `timer`'s body to
+   `mask call tick`. That passes with no races, though the handler ends with interrupts off. Should a
+   handler that ends masked get a warning?
+3. **Removing the last use of a helper gets the whole program refused.** With `function lock { mask }`
+   and `function unlock { unmask }`, a handler that calls both is fine. Empty its body, and the program
+   gets 422 `unmatched_unmask` at `unlock`, which no baseline can accept. So a shared file of helpers
+   breaks each build that doesn't use them. Should code that no handler reaches be refused?
+4. **Nothing limits how much of the disk strangers take.** One address opened 50 accounts in under a
+   second, and each has its own quota, which counts only source. One of them took 2.9 GB of disk in 36 s,
+   with 256 programs of 2,070 reported functions whose names had 1,001 characters. Should sign-up be
+   closed, or README.md say to keep the server off the open internet?
+5. **A damaged program can't be deleted, and outlasts its account.** Flip one bit of a saved program
+   in a .table file under `DATA`. Reading its races gets 500 `damaged`, which is right, but deleting it
+   gets 500 too. `DELETE /me` gets 204, yet two minutes and a restart later all 24 of the member's
+   programs were still in the files, where with no damage none was. The log reports the damage, and
+   `stet doc DISK` warns that it will stop everyone's writes. Should README.md tell an operator to keep
+   backups?
+
+### What I tried
+
+All of it was against built servers.
+
+- Rule 11, against a build of 52740d2, from before variables: 6,000 random programs, with names such as
+  `read` and `variable`. The 3,774 that it accepted had the same reports. After an upgrade of its data,
+  each came back as a rerun.
+- An upgrade of a full quota from a build of 21c290a, with 543,674 races in each program, and three
+  kills on the way. The next start took 19 s, and nothing was lost. I then deleted that account, with
+  another kill, and its disk was freed within a minute.
+- Going back a release and forward again, which kept the data. Going back two is refused at the start.
+- 69,000 requests from 16 clients of two members at once, which submitted, deleted and moved baselines.
+  Each verdict fitted the baseline that it named, no rerun was saved twice, and nothing was given back
+  once it had been deleted.
+- One program and commit in 10,000 projects. A rerun of the oldest took 0.02 s, and the list was whole.
+- One member sending 32 of the worst programs at once. Another's small builds took under 0.6 s.
+- Memory limits of 256 MB to 2 GB. Six shapes of 4 MiB program worked one at a time under each. Twelve
+  at once needed 1 GB, and below that some got 500, 503 or 507, while the server stayed up.
+- Disk writes that began to fail while it ran. Submissions got 507, recovered without a restart, and
+  none that had got 201 was lost. With one bit flipped in each data file in turn, it gave the right
+  answer or a 500, or refused to start.
+- A key revoked, a session ended and an account deleted during an upload, each of which got 401.
+- Ten forms of `accept-encoding`, chunked and gzipped uploads, UTF-16, control characters and broken
+  UTF-8 at the end of a comment, and commits that differ only in a NUL, a space or an escape.
