@@ -2,9 +2,12 @@
 import gzip
 import json
 import tasks
+import time
 import server/access_test { Customer }
 import server/request_search
-import server/scenarios { Reply, TestClient, anonymous, as_user, day, kill, start, wait }
+import server/scenarios {
+  Reply, TestClient, anonymous, as_user, day, kill, move_clock, start, wait,
+}
 import server/two_worlds
 
 with scenarios
@@ -253,14 +256,14 @@ test "a build with a new race keeps failing until it's fixed or accepted" {
   })
 }
 
-fn with_saved_data(gzipped: [(Str, [u8])], scenario: fn()) {
+fn with_saved_data(gzipped: [(Str, [u8])], autostart: Bool = true, scenario: fn()) {
   files = gzipped.map(
     ((name, packed)) => (
       "data/{name.trim_suffix(".gz")}",
       gzip.decompress(packed, max_output: 1 << 20),
     )
   )
-  scenarios.run(main, files: files.map(file => (file.0[..], file.1[..])), scenario)
+  scenarios.run(main, autostart, files: files.map(file => (file.0[..], file.1[..])), scenario)
 }
 
 // The data folder that the last release without races left, gzipped and without its spare room. Ann
@@ -746,6 +749,60 @@ test "a retry with the same idempotency key gets the first reply, and isn't a re
     expect is_saved(first) and is_saved(build(one, "c1")) and gives_back(build(other, "c1"), first)
     expect ann.delete("/submissions/{id_of(first)}").status() == 204
     expect gives_back(build(other, "c1"), first) and listed_ids(ann).is_empty()
+  })
+}
+
+fn keyed(client: TestClient, key: Str) -> TestClient { client.with_header("idempotency-key", key) }
+
+test "a build that repeats its idempotency key fails once its race is no longer accepted" {
+  with_server(() => {
+    ann = sign_up("ann")
+    expect accept(ann, build(ann, "c0")).status() == 200
+    first = build(keyed(ann, "c1"), "c1")
+    expect is_saved(first) and passed(first) and gives_back(build(keyed(ann, "c1"), "c1"), first)
+
+    expect ann.delete("/baselines/pump").status() == 204
+    if each(false, true) {
+      expect ann.delete("/submissions/{id_of(first)}").status() == 204
+    }
+
+    again = build(keyed(ann, "c1"), "c1")
+    expect is_saved(again) and id_of(again) != id_of(first)
+    expect race_counts(again) == (1, 1) and not passed(again)
+  })
+}
+
+test "a build that repeats its idempotency key passes once it's accepted, and may send anything" {
+  with_server(() => {
+    ann = sign_up("ann")
+    failed = build(keyed(ann, "c1"), "c1")
+    expect is_saved(failed) and not passed(failed) and accept(ann, failed).status() == 200
+    again = build(keyed(ann, "c1"), "c1")
+    expect is_saved(again) and id_of(again) != id_of(failed) and passed(again)
+
+    fixed = build(keyed(ann, "c1"), "c1", counter(timer: "mask call tick unmask"))
+    expect is_saved(fixed) and race_counts(fixed) == (0, 0)
+    (one, other) = (submit(keyed(ann, "k"), counter()), submit(keyed(ann, "k"), counter()))
+    expect is_saved(one) and is_saved(other) and id_of(one) != id_of(other)
+  })
+}
+
+// The data folder that the last release to store a submission's reply left, made as `old_data` was.
+// This key had made `counter()` the baseline as commit c0, and then passed it as commit c1, with
+// the idempotency key c1.
+const replied_data = embed "../test/used_key/"
+const replied_key = "key_45ea09332c2f204c744e218e1d48acd6"
+
+test "a reply that an earlier release stored for an idempotency key isn't sent again" {
+  with_saved_data(replied_data, autostart: false, () => {
+    // A reply is only stored for a day.
+    an_hour_later = time.parse("2027-01-07T20:00:00Z") else panic("that's a time")
+    move_clock(an_hour_later - Clock.now())
+    start([])
+    script = as_user("script").with_header("authorization", "Bearer {replied_key}")
+    expect script.delete("/baselines/pump").status() == 204
+    again = build(keyed(script, "c1"), "c1")
+    expect is_saved(again) and not passed(again)
   })
 }
 
