@@ -293,6 +293,8 @@ fn build(client: TestClient, commit: Str, source: Str = counter(), project: Str 
   client.post("/submissions?project={project}&commit={commit}", source, :text)
 }
 
+fn keyed(client: TestClient, key: Str) -> TestClient { client.with_header("idempotency-key", key) }
+
 fn is_saved(submission: Reply) -> Bool { submission.status() == 201 }
 
 fn gives_back(rerun: Reply, original: Reply) -> Bool {
@@ -470,8 +472,12 @@ data Shared { has_log: Bool, has_send: Bool, has_head: Bool, has_tail: Bool }
 type CommitName = c1 | c2
 data Build { project: Project, commit: CommitName?, parts: Shared }
 
+// The model takes no notice of an idempotency key.
+type KeyName = k1 | k2
+data Sent { build: Build, key: KeyName? }
+
 // A `u8` picks one of the submissions so far, even if it has been deleted.
-type Action = submit(Build) | rerun(u8) | accept(Project, u8) | clear(Project) | delete(u8) | crash
+type Action = submit(Sent) | rerun(u8) | accept(Project, u8) | clear(Project) | delete(u8) | crash
 type Actions = List<Action> where it.size <= 20
 
 data Kept {
@@ -486,7 +492,7 @@ data Kept {
 
 type Model {
   ids: List<Text> = [],
-  builds: List<Build> = [],
+  requests: List<Sent> = [],
   kept: List<Kept> = [],
   baselines: Map<Project, Kept> = Map(),
 }
@@ -498,7 +504,7 @@ fn Model.pick(self, number: u8) -> Text {
 fn Model.act(edit self, client: TestClient, action: Action) {
   match action {
     :submit(sent) => {
-      Build { project, commit, parts } = sent
+      Build { project, commit, parts } = sent.build
       var names = List<Text>()
       if parts.has_log { names.push("log") }
       if parts.has_send { names.push("send") }
@@ -511,9 +517,10 @@ fn Model.act(edit self, client: TestClient, action: Action) {
 
       source = sharing(names) + racing(variables)
       query = "?project={project.name}" + (commit.map(it => "&commit={it.name}") else "")
-      reply = client.post("/submissions{query}", source, :text)
+      sender = if sent.key is some(key) { keyed(client, key.name) } else { copy client }
+      reply = sender.post("/submissions{query}", source, :text)
       original = @kept.last_where(
-        it => it.build == sent and it.new == new and it.new_variables == new_variables
+        it => it.build == sent.build and it.new == new and it.new_variables == new_variables
       )
       if commit is not none and original is some(earlier) {
         expect reply.status() == 200 and reply.body == earlier.summary
@@ -528,10 +535,10 @@ fn Model.act(edit self, client: TestClient, action: Action) {
       expect reply.json_at("baseline") == (baseline.map(it => json.quote(it.id)) else "null")
       id = reply.text_at("id")
       @ids.push(id)
-      @builds.push(sent)
+      @requests.push(sent)
       @kept.push(Kept {
         id,
-        build: sent,
+        build: sent.build,
         summary: reply.body,
         names,
         new,
@@ -539,7 +546,7 @@ fn Model.act(edit self, client: TestClient, action: Action) {
         new_variables,
       })
     }
-    :rerun(number) => @act(client, :submit(copy @builds[Int(number) % @builds.size]))
+    :rerun(number) => @act(client, :submit(copy @requests[Int(number) % @requests.size]))
     :accept(project, number) => {
       id = @pick(number)
       status = client.put("/baselines/{project.name}", json.object().put("submission", id).finish())
@@ -589,7 +596,7 @@ test "verdicts, baselines and reports agree with a plain model" (actions: Action
 
     // Starting with a baseline makes the interesting cases common.
     parts = Shared { has_log: true, has_send: false, has_head: false, has_tail: true }
-    model.act(ann, :submit(Build { project: :pump, commit: :c1, parts }))
+    model.act(ann, :submit(Sent { build: Build { project: :pump, commit: :c1, parts }, key: :k1 }))
     model.act(ann, :accept(:pump, 0))
     for action in actions { model.act(ann, action) }
 
@@ -752,8 +759,6 @@ test "a retry with the same idempotency key gets the first reply, and isn't a re
   })
 }
 
-fn keyed(client: TestClient, key: Str) -> TestClient { client.with_header("idempotency-key", key) }
-
 test "a build that repeats its idempotency key fails once its race is no longer accepted" {
   with_server(() => {
     ann = sign_up("ann")
@@ -784,6 +789,34 @@ test "a build that repeats its idempotency key passes once it's accepted, and ma
     expect is_saved(fixed) and race_counts(fixed) == (0, 0)
     (one, other) = (submit(keyed(ann, "k"), counter()), submit(keyed(ann, "k"), counter()))
     expect is_saved(one) and is_saved(other) and id_of(one) != id_of(other)
+  })
+}
+
+test "no idempotency key gets a submission refused, even an odd one or another route's" {
+  key = each("", "two words", "é", "k".repeat(5_000), "taken")
+  with_server(() => {
+    ann = sign_up("ann")
+    expect accept(keyed(ann, "taken"), build(ann, "c0")).status() == 200
+    first = build(keyed(ann, key), "c1")
+    expect is_saved(first) and passed(first) and gives_back(build(keyed(ann, key), "c1"), first)
+  })
+}
+
+test "the other routes don't do a write again for the same idempotency key" {
+  with_server(() => {
+    ann = sign_up("ann")
+    first = build(ann, "c1")
+    expect accept(keyed(ann, "1"), first).status() == 200
+    for _ in 0..2 {
+      expect keyed(ann, "2").delete("/baselines/pump").status() == 204
+    }
+
+    expect accept(keyed(ann, "1"), first).status() == 200
+    expect ann.get("/baselines/pump").status() == 404
+
+    path = "/submissions/{id_of(first)}"
+    expect keyed(ann, "1").delete(path).text_at("error") == "key_reused"
+    for _ in 0..2 { expect keyed(ann, "3").delete(path).status() == 204 }
   })
 }
 
