@@ -2,12 +2,7 @@
 
 ## Open questions about the spec
 
-1. Should a rerun get the earlier submission back after the baseline has moved? The ticket makes no
-   exception, but then a build could pass with a report that's no longer accepted, or go on failing
-   for one that has been, against rule 6. So it's given back only if the same reports and races are
-   new now. Otherwise the rerun is saved with today's verdict, and gets 201. That includes a build
-   that still fails, but for other reports or races, since the old reply would name the wrong ones to
-   fix or accept.
+None.
 
 ## What must always hold
 
@@ -27,6 +22,7 @@
 11. A program that was accepted before variables were added is still accepted, with the same reports.
 12. Rerunning a build when nothing has changed saves nothing more.
 13. I'm never given back a submission of another program, commit or project.
+14. Every verdict that I get for submitting is the one that my project's baseline gives at that moment.
 
 ## Other rules
 
@@ -76,9 +72,11 @@
   still has, whenever that was saved. One with no commit is never a rerun.
 - A rerun gets 200 and the newest such submission that has the reports and races that it would have,
   with the same ones new. That keeps its place in the list, and still names the baseline that it was
-  judged by. If there's none, the rerun is saved like any other submission.
-- A request that repeats an idempotency key is a retry, and not a rerun. It gets the first reply, even
-  if that submission has since been deleted or the baseline has moved.
+  judged by. If there's none, the rerun is saved like any other submission, or gets 409 if the quota is
+  full. That includes a build that still fails, but for other reports or races.
+- An `idempotency-key` header makes no difference to `POST /submissions`, whenever its key was used
+  before. When a request to set or delete a baseline, or to delete a submission or a key, repeats one
+  within a day, it gets the first reply and isn't done again.
 - Reports and races are worked out again from the saved source. If a later release would report other
   functions than the submission was judged by, asking for its reports gets 409 `checker_changed`. So
   does asking for its races, if it would find other races. Submitting it again then saves a new one.

@@ -38,8 +38,8 @@ A submission with no `commit` is never a rerun. Nor is an old verdict given back
 date: if the baseline has moved so that other reports or races are new, the rerun is saved, and
 gets 201. So a build that failed passes when you accept it and run it again.
 
-If your script sends an `idempotency-key` header, give each run a new one. A request that repeats a
-key gets the first reply, even if that verdict is out of date or its submission has been deleted.
+An `idempotency-key` header makes no difference to a submission. So send a `commit` if your script
+retries: **a retry with no `commit` is saved again.**
 
 See why a build failed, and then either fix the program or accept its reports and races as the
 project's baseline:
@@ -198,8 +198,7 @@ verdict, is only tested.
   now, from the project's current baseline.
 - No submission or baseline is added or changed.
 
-That a rerun does get one back, and that it's the newest, is only tested. These rules don't cover a
-request that repeats an `idempotency-key`, which just gets its first reply again.
+That a rerun does get one back, and that it's the newest, is only tested.
 
 **Privacy,** if sign-in is right and each route passes on its real caller:
 
@@ -233,6 +232,7 @@ shows when it was made.
 - That a program from before there were variables is read as it was, and that data saved then opens.
 - That a rerun finds its earlier submission: after a restart, with a full quota, among identical
   requests that arrive at once, and in data from before reruns were given back.
+- That an `idempotency-key` makes no difference to a submission, even one that an earlier release stored.
 - How long a verdict takes.
 - The size of a page, the list of submissions, accounts, keys, compression, and surviving a crash.
 

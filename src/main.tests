@@ -118,18 +118,6 @@ test "submissions are listed newest first, in pages, and by project" {
   })
 }
 
-test "a submission is saved once for each idempotency key, and survives a crash" {
-  with_server(() => {
-    ann = sign_up("ann").with_header("idempotency-key", "k")
-    first = submit(ann, safe_program)
-    expect first.status() == 201
-
-    kill()
-    start([])
-    expect submit(ann, safe_program).text_at("id") == first.text_at("id")
-  })
-}
-
 test "a submission needs a member and a project's name" {
   with_server(() => {
     expect submit(anonymous(), safe_program).status() == 401
@@ -712,9 +700,7 @@ test "making a key takes the password, and a key can't manage the account" {
   })
 }
 
-fn submit_once(client: TestClient, i: Int) -> Reply {
-  submit(client.with_header("idempotency-key", "key-{i}"), sharing(["log"]))
-}
+fn submit_once(client: TestClient, i: Int) -> Reply { build(client, "c{i}", sharing(["log"])) }
 
 // This runs many times, each with a different fault: a crash, a power loss, a full disk or a failed
 // sync.
@@ -730,7 +716,14 @@ test "whatever fails, an acknowledged submission is kept and a retry doesn't sav
     }
 
     retries = tasks.map_index(3, i => submit_once(ann, i))
-    expect retries.all(reply => reply.status() == 201)
+    for i, retry in retries {
+      if replies[i].end is :status(201) {
+        expect gives_back(retry, replies[i])
+      } else {
+        expect retry.status() is 200 | 201  // Only the reply may have been lost.
+      }
+    }
+
     expect ann.get("/submissions").int_at("submissions.size") == 3
   })
 }
@@ -744,18 +737,6 @@ test "whatever fails, a rerun is saved once, and what it gets back is kept" {
     for reply in replies {
       if reply.end is :status(200 | 201) { expect gives_back(last, reply) }
     }
-  })
-}
-
-test "a retry with the same idempotency key gets the first reply, and isn't a rerun" {
-  with_server(() => {
-    ann = sign_up("ann")
-    (one, other) =
-      (ann.with_header("idempotency-key", "1"), ann.with_header("idempotency-key", "2"))
-    first = build(one, "c1")
-    expect is_saved(first) and is_saved(build(one, "c1")) and gives_back(build(other, "c1"), first)
-    expect ann.delete("/submissions/{id_of(first)}").status() == 204
-    expect gives_back(build(other, "c1"), first) and listed_ids(ann).is_empty()
   })
 }
 

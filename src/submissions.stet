@@ -2,6 +2,7 @@
 import error
 import json { Json }
 import server/http { Created, Reply, Request, Response, SignedIn }
+import server/rules
 import server/saved_state { Tx }
 import server/verbs { Verbs }
 import ./access { Viewer }
@@ -94,7 +95,8 @@ fn submit(caller: SignedIn<Text>, request: Request, origin: Origin, body: http.B
     :refused(refusal) => return refusal_response(refusal)
   }
 
-  database.write(request, caller, (state, tx) => {
+  // A stored reply would have the verdict of the baseline as it was.
+  database.write(request, rules.caller(caller).ignore_idempotency_key(), (state, tx) => {
     match save_or_give_back(edit state, edit tx, access.writer_for(tx), origin, findings) {
       :saved(id, submission) => Created(summary_of(id, submission)).respond()
       :given_back(id, submission) => http.json_of(200, summary_of(id, submission))
