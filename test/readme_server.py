@@ -1,0 +1,90 @@
+#!/usr/bin/env python3
+# Runs README.md's commands against the built server, and checks what README.md says that they do.
+import atexit, json, os, pathlib, re, shutil, subprocess, sys, urllib.error, urllib.request
+
+if not (shutil.which("curl") and shutil.which("jq")):
+    pathlib.Path(os.environ["SKIP_FILE"]).write_text("README.md's commands need curl and jq")
+    sys.exit(0)
+
+readme = (pathlib.Path(__file__).parent.parent / "README.md").read_text()
+blocks = re.findall(r"```sh\n(.*?)```", readme, re.S)
+[sign_up] = [block for block in blocks if "/join" in block]
+main_step = [block for block in blocks if "pump.irq" in block][-1]
+
+racy = """variable count
+handler timer priority 1 { call tick }
+handler uart priority 2 { read count }
+function tick { write count }
+"""
+fixed = racy.replace("call tick", "mask call tick unmask")
+refused = "handler g priority 2 { unmask }\nhandler h priority 1 { call m30 }\nfunction m0 { mask }\n"
+refused += "".join(f"function m{n} {{ call m{n - 1} call m{n - 1} }}\n" for n in range(1, 31))
+
+
+def run(commands):
+    return subprocess.run(["sh", "-c", commands], stdout=subprocess.PIPE, text=True, timeout=60)
+
+
+def start():
+    server = subprocess.Popen([os.environ["PROGRAM"]], stdout=subprocess.PIPE)
+    atexit.register(server.kill)
+    assert server.stdout.readline().startswith(b"ready")
+    return server
+
+
+def new_member(name):
+    commands = sign_up.replace("http://127.0.0.1:8080", os.environ["URL"]).replace("ann", name)
+    os.environ["KEY"] = run(commands + 'echo "$KEY"').stdout.strip()
+
+
+def call(method, path, body=""):
+    headers = {"authorization": f"Bearer {os.environ['KEY']}", "content-type": "application/json"}
+    request = urllib.request.Request(os.environ["URL"] + path, body.encode() or None, headers)
+    request.method = method
+    try:
+        reply = urllib.request.urlopen(request, timeout=60)
+    except urllib.error.HTTPError as failure:
+        reply = failure
+    return reply.status, json.loads(reply.read() or "null")
+
+
+def submit(commit, source):
+    status, summary = call("POST", f"/submissions?project=pump&commit={commit}", source)
+    assert status == 201, summary
+    return summary["id"]
+
+
+def accept(submission):
+    assert call("PUT", "/baselines/pump", json.dumps({"submission": submission}))[0] == 200
+
+
+def baseline():
+    return call("GET", "/baselines/pump")[1]["submission"]
+
+
+# Returns whether the step passed, and the reply that it got for the program.
+def build_main(commit, source):
+    os.makedirs("examples", exist_ok=True)
+    pathlib.Path("examples/pump.irq").write_text(source)
+    has_passed = run(main_step.replace("9f2c", commit)).returncode == 0
+    return has_passed, json.loads(pathlib.Path("result.json").read_text())
+
+
+def check_main_branch():
+    new_member("ann")
+    accept(submit("c1", racy))
+    has_passed, fix = build_main("c2", fixed)
+    assert has_passed
+
+    has_passed, relapse = build_main("c3", racy)
+    assert not has_passed and relapse["new_race_count"] == 1, "a race that was fixed came back"
+    assert not build_main("c4", refused)[0]
+    assert baseline() == fix["id"]
+
+    # Rerunning an old commit doesn't take the baseline back to it.
+    assert not build_main("c1", racy)[0]
+    assert build_main("c2", fixed) == (True, fix) and baseline() == fix["id"]
+
+
+server = start()
+check_main_branch()
