@@ -1,14 +1,16 @@
 #!/usr/bin/env python3
-# Runs README.md's build step, word for word, against each kind of reply that it could get from the
-# server or from a proxy in front of it. Only a verdict that says so may pass the build.
-import http.server, os, pathlib, re, shutil, subprocess, sys, threading
+# Runs README.md's build steps, word for word, against each kind of reply that they could get from
+# the server or from a proxy in front of it. Only a verdict that says so may pass the build, or move
+# the baseline.
+import http.server, json, os, pathlib, re, shutil, subprocess, sys, threading
 
 if not (shutil.which("curl") and shutil.which("jq")):
-    pathlib.Path(os.environ["SKIP_FILE"]).write_text("the build step needs curl and jq")
+    pathlib.Path(os.environ["SKIP_FILE"]).write_text("the build steps need curl and jq")
     sys.exit(0)
 
 readme = (pathlib.Path(__file__).parent.parent / "README.md").read_text()
-[step] = [block for block in re.findall(r"```sh\n(.*?)```", readme, re.S) if "pump.irq" in block]
+steps = [block for block in re.findall(r"```sh\n(.*?)```", readme, re.S) if "pump.irq" in block]
+step, main_step = steps[0], steps[-1]
 os.mkdir("examples")
 pathlib.Path("examples/pump.irq").write_text("handler h priority 1 { }")
 
@@ -16,7 +18,17 @@ pathlib.Path("examples/pump.irq").write_text("handler h priority 1 { }")
 class Stub(http.server.BaseHTTPRequestHandler):
     def do_POST(self):
         self.rfile.read(int(self.headers["content-length"]))
-        status, body = self.server.reply
+        self.answer(self.server.verdict)
+
+    def do_PUT(self):
+        body = self.rfile.read(int(self.headers["content-length"]))
+        self.server.moves.append((self.path, json.loads(body)))
+        self.answer(self.server.move)
+
+    def answer(self, reply):
+        if reply is None:
+            return  # This hangs up.
+        status, body = reply
         self.send_response(status)
         self.send_header("content-length", len(body))
         self.end_headers()
@@ -26,21 +38,38 @@ class Stub(http.server.BaseHTTPRequestHandler):
 server = http.server.HTTPServer(("127.0.0.1", int(os.environ["PORT"])), Stub)
 threading.Thread(target=server.serve_forever, daemon=True).start()
 
-passed = (201, b'{"passed": true}')
-passed_before = (200, b'{"passed": true}')
-others = [
-    passed_before,
-    (201, b'{"passed": false}'),
-    (200, b'{"passed": false}'),
+passes = [(201, b'{"id": "s1", "passed": true}'), (200, b'{"id": "s1", "passed": true}')]
+failures = [
+    (201, b'{"id": "s1", "passed": false}'),
+    (200, b'{"id": "s1", "passed": false}'),
     (422, b'{"error": "unmatched_unmask"}'),
+]
+moved = (200, b'{"submission": "s1"}')
+unmoved = [(404, b'{"error": "not_found"}'), (200, b'{"submission": "s0"}')]
+no_answers = [
     (504, b"<html>Gateway Timeout</html>"),
+    (200, b"<html>Sign in to the proxy</html>"),
+    (200, b'{"id": "s1"}'),
+    (200, b""),
     (502, b""),
     (301, b""),
+    None,
 ]
 
-for other in others:
-    # Each follows a build that passed, and left its result behind.
-    for server.reply in [passed, other]:
-        build = subprocess.run(["sh", "-c", step], env={**os.environ, "KEY": "key"}, timeout=60)
-        if (build.returncode == 0) != (server.reply in [passed, passed_before]):
-            sys.exit(f"the build step exited with {build.returncode} for {server.reply}")
+
+def check(commands, verdict, move, should_pass, moves):
+    server.verdict, server.move, server.moves = verdict, move, []
+    build = subprocess.run(["sh", "-c", commands], env={**os.environ, "KEY": "key"}, timeout=60)
+    if (build.returncode == 0) != should_pass or server.moves != moves:
+        sys.exit(f"for {verdict} and {move}, a step exited with {build.returncode} after {server.moves}")
+
+
+for commands, moves in [(step, []), (main_step, [("/baselines/pump", {"submission": "s1"})])]:
+    for verdict in passes + failures + no_answers:
+        for move in [moved] + (unmoved + no_answers if moves else []):
+            # Each follows a build that passed, and left its results behind.
+            check(commands, passes[0], moved, True, moves)
+            if verdict in passes:
+                check(commands, verdict, move, move == moved, moves)
+            else:
+                check(commands, verdict, move, False, [])
