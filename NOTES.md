@@ -81,9 +81,9 @@ None.
   functions than the submission was judged by, asking for its reports gets 409 `checker_changed`. So
   does asking for its races, if it would find other races. Submitting it again then saves a new one.
 - An accepted report or race that's fixed and then comes back isn't new, unless the baseline moved in
-  between.
-- A build script's key may move the baseline and delete submissions. So a script can move it after each
-  passing build of the main branch, and whoever can edit the script can make a failing build pass.
+  between. README.md's step for the main branch moves it after each passing build.
+- A build script's key may move the baseline and delete submissions, so whoever can edit the script can
+  make a failing build pass.
 - A baseline has to be a submission to the same project, which can't be deleted while it's the baseline.
 - A project's name is 1 to 100 ASCII letters, digits, `-` or `_`, and a commit is 1 to 200 bytes.
 - A program may be 4 MiB, and gets its verdict within a few seconds, however many races it has.

@@ -70,6 +70,30 @@ That program has no races, but examples/counter.irq has one:
  "next": null}
 ```
 
+### On the main branch
+
+A baseline goes on accepting a report or a race after you've fixed it, since submitting never moves
+it. So with the step above, a later commit could bring that one back and still pass. On the main
+branch use this step instead, which makes each passing build the baseline. What's fixed is then no
+longer accepted, and fails the build if it comes back.
+
+```sh
+curl -s "$URL/submissions?project=pump&commit=9f2c" --oauth2-bearer "$KEY" \
+  --data-binary @examples/pump.irq > result.json &&
+  jq -en input.passed result.json &&
+  ID=$(jq -er .id result.json) &&
+  curl -s -X PUT $URL/baselines/pump --oauth2-bearer "$KEY" --json "{\"submission\": \"$ID\"}" |
+  jq -en --arg id "$ID" 'input.submission == $id'
+```
+
+It fails, and moves nothing, after a failed build or a reply that isn't a verdict. It also fails
+unless the server says that the baseline has moved.
+
+- Other branches use the first step. A fix that isn't merged yet mustn't fail everyone else's builds.
+- Run the main branch's builds one at a time, or a slow one could put an older baseline back.
+- If you accept another branch's build, merge it before the main branch's next build, which drops
+  whatever it doesn't have itself.
+
 ## The language
 
 ```
@@ -241,4 +265,5 @@ a model that runs each handler. So are the races of 10,000 more, and the refusal
 with a stray unmask. Random sequences of requests are compared with a model of baselines and
 reruns, and other tests check that no reply to one member depends on what another has submitted or
 accepted. One script runs 4 MiB programs through the built server, with up to 540,000 races, and
-reruns one among 1 GiB of others. Another tries the build step above on replies that aren't a verdict.
+reruns one among 1 GiB of others. Others run this page's commands: the build steps on replies that
+aren't a verdict, and the main branch's against the built server.

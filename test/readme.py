@@ -9,8 +9,8 @@ if not (shutil.which("curl") and shutil.which("jq")):
     sys.exit(0)
 
 readme = (pathlib.Path(__file__).parent.parent / "README.md").read_text()
-steps = [block for block in re.findall(r"```sh\n(.*?)```", readme, re.S) if "pump.irq" in block]
-step, main_step = steps[0], steps[-1]
+blocks = re.findall(r"```sh\n(.*?)```", readme, re.S)
+[step, main_step] = [block for block in blocks if "pump.irq" in block]
 os.mkdir("examples")
 pathlib.Path("examples/pump.irq").write_text("handler h priority 1 { }")
 
@@ -64,12 +64,15 @@ def check(commands, verdict, move, should_pass, moves):
         sys.exit(f"for {verdict} and {move}, a step exited with {build.returncode} after {server.moves}")
 
 
-for commands, moves in [(step, []), (main_step, [("/baselines/pump", {"submission": "s1"})])]:
+move_to_s1 = [("/baselines/pump", {"submission": "s1"})]
+for commands, moves in [(step, []), (main_step, move_to_s1)]:
     for verdict in passes + failures + no_answers:
-        for move in [moved] + (unmoved + no_answers if moves else []):
-            # Each follows a build that passed, and left its results behind.
-            check(commands, passes[0], moved, True, moves)
-            if verdict in passes:
-                check(commands, verdict, move, move == moved, moves)
-            else:
-                check(commands, verdict, move, False, [])
+        # Each follows a build that passed, and left its result behind.
+        check(commands, passes[0], moved, True, moves)
+        check(commands, verdict, moved, verdict in passes, moves if verdict in passes else [])
+
+for verdict in passes:
+    for move in unmoved + no_answers:
+        check(main_step, verdict, move, False, move_to_s1)
+
+check(main_step, (200, b'{"passed": true}'), moved, False, [])

@@ -9,7 +9,7 @@ if not (shutil.which("curl") and shutil.which("jq")):
 readme = (pathlib.Path(__file__).parent.parent / "README.md").read_text()
 blocks = re.findall(r"```sh\n(.*?)```", readme, re.S)
 [sign_up] = [block for block in blocks if "/join" in block]
-main_step = [block for block in blocks if "pump.irq" in block][-1]
+[_, main_step] = [block for block in blocks if "pump.irq" in block]
 
 racy = """variable count
 handler timer priority 1 { call tick }
