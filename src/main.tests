@@ -430,6 +430,33 @@ test "after the baseline has moved, a rerun is saved only if other reports or ra
   })
 }
 
+const mark = "\u{feff}"
+
+test "files that each begin with a byte order mark can be joined" {
+  with_server(() => {
+    ann = sign_up("ann")
+    joined = submit(ann, "{each("", mark)}variable a{each("\n", "\r\n")}{mark}{counter()}")
+    expect is_saved(joined) and race_counts(joined) == (1, 1)
+    page = races_of(ann, joined)
+    expect page.text_at("races.0.preempted.access") == "write"
+    expect page.int_at("races.0.preempted.line") == 5
+    expect page.text_at("races.0.preempting.access") == "read"
+    expect page.int_at("races.0.preempting.line") == 4
+  })
+}
+
+test "a byte order mark may be between any two words, but not inside one" {
+  source = each("{mark}{mark}{counter()}{mark}", "function f \{ }{mark}{counter()}")
+  with_server(() => {
+    ann = sign_up("ann")
+    reply = submit(ann, source)
+    expect is_saved(reply) and race_counts(reply) == (1, 1)
+    split = submit(ann, counter().replace("timer", "ti{mark}mer"))
+    expect split.status() == 422 and split.text_at("error") == "bad_syntax"
+    expect split.int_at("line") == 2
+  })
+}
+
 test "a misused variable is refused with its line" {
   (source, code, line) = each(
     (counter(uart: "read tick"), "unknown_variable", 3),
