@@ -141,6 +141,10 @@ fn Writer.write(edit self, word: Str) -> Int {
     ("\n\r\r\n", 3),
     ("# é } unmask\n", 1),
     ("#\r", 1),
+    ("\u{feff}", 0),
+    ("\u{feff}\u{feff}\n\u{feff}", 1),
+    ("\r\u{feff}\n", 2),
+    ("# \u{feff} } unmask\u{feff}\n", 1),
   ]
   (gap, breaks) = gaps[@rng.below(gaps.size)]
   @source.add("{gap}{word}")
@@ -188,4 +192,15 @@ test "a valid program is read back as it was written, however it's laid out" (se
   }
 
   expect parse(writer.source) == Program { routines, variables }
+}
+
+fn outcome_of(source: Str) -> (Program?, Refusal?) {
+  (parse(source) catch refusal { return (none, refusal) }, none)
+}
+
+test "a byte order mark does what a space would, wherever it's put" {
+  source = "variable x\r\nhandler h priority 10\{read x # } unmask\rcall f}\nfunction f\{}#"
+  at = each(0..=source.size)
+  with_gap = source[..at] + each("", " ") + "~".repeat(each(1, 3)) + source[at..]
+  expect outcome_of(with_gap.replace("~", "\u{feff}")) == outcome_of(with_gap.replace("~", " "))
 }
