@@ -23,6 +23,7 @@ None.
 12. Rerunning a build when nothing has changed saves nothing more.
 13. I'm never given back a submission of another program, commit or project.
 14. Every verdict that I get for submitting is the one that my project's baseline gives at that moment.
+15. A program that an earlier release accepted is still accepted, with the same reports and races.
 
 ## Other rules
 
@@ -56,8 +57,9 @@ None.
   shortest one.
 - An access is on the line of its `read` or `write`. One that's followed by a keyword, as in
   `read mask`, is `bad_syntax`, as `call mask` is.
-- Bytes that aren't UTF-8 are allowed in comments, and a byte order mark is ignored. A line ends
-  with LF, CR LF or CR.
+- Bytes that aren't UTF-8 are allowed in comments. A line ends with LF, CR LF or CR.
+- Outside a comment, a byte order mark counts as a space, wherever it is and however many there are.
+  It ends no line and no comment.
 - A project exists once something is submitted to it. With no baseline, every report and every race is
   new.
 - What's new is judged against the project's baseline, which is a submission that someone chose, and

@@ -28,8 +28,9 @@ pub spec fn has_distinct_names(program: Program) -> Bool {
 pub fn parse(source: Str) -> Program {
   claim if succeeds { has_distinct_names(result) }
 
-  // A lone CR has to end a comment too, or the code after it would silently go unchecked.
-  text = source.trim_prefix("\u{feff}").replace("\r\n", "\n").replace("\r", "\n")
+  // Files that were joined may each begin with a byte order mark. A lone CR has to end a comment
+  // too, or the code after it would silently go unchecked.
+  text = source.replace("\u{feff}", " ").replace("\r\n", "\n").replace("\r", "\n")
   var parser = Parser(text), drafts = List<Draft>()
   while parser.scanner.skip_to_token() is not none { drafts.push(parser.definition()) }
 
