@@ -114,6 +114,20 @@ test "a stray unmask is refused with its line, however many paths lead to it" {
   expect refusal_of([doubling("f", "unmask", levels), caller]) == (:unmatched_unmask, 1)
 }
 
+test "an unmatched unmask is refused with its line, however deep masks go after it" {
+  handler = "handler h priority 1 \{ call u31 {"call m29 ".repeat(each(3, 4, 5))}}"
+  expect refusal_of([handler, doubling("u", "unmask", 31), doubling("m", "mask", 29)])
+    == (:unmatched_unmask, 2)
+}
+
+test "an unmatched unmask is refused with its line, however deep masks go in another handler" {
+  (stray, deep) = (`handler g priority 2 { unmask }`, `handler h priority 1 { call m30 }`)
+  masks = doubling("m", "mask", 30)
+  expect refusal_of([stray, deep, masks]) == (:unmatched_unmask, 1)
+  expect refusal_of([deep, masks, stray]) == (:unmatched_unmask, 33)
+  expect refusal_of([deep, masks]) == (:nested_too_deeply, 32)
+}
+
 test "an unmask that has a mask isn't blamed when a program is too deep" {
   (masks, unmasks) = (doubling("m", "mask", 31), doubling("u", "unmask", 30))
   leak = `handler h priority 1 { call r call u30 } function r { mask call r }`
