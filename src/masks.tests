@@ -153,3 +153,10 @@ fn masking(count: Int) -> List<Text> {
 
 expect refusal_of([masking(1_000_000_000).join("\n")]) is none
 expect refusal_of([masking(1_000_000_001).join("\n")]) == (:nested_too_deeply, 2)
+
+test "a handler may go right up to the limit before it runs out of masks" {
+  deep = `handler g priority 2 { call m30 }`
+  lines = masking(1_000_000_000).join("\n").replace(" }\nfunction f0", "call u30 }\nfunction f0")
+  expect refusal_of([doubling("u", "unmask", 30), lines, doubling("m", "mask", 30), deep])
+    == (:unmatched_unmask, 1)
+}
