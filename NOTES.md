@@ -43,9 +43,11 @@ None.
 - A helper that nothing calls, such as an unused `unlock`, is refused for an unmask with no mask.
 - A refusal names one fault, even if the program has several.
 - Masks may nest up to 1,000,000,000 deep, counted from the start of any one body, and so may
-  unmasks. If it's only unmasks that pass that limit, and a path runs out of masks, the refusal is
-  `unmatched_unmask`. A mask that's never unmasked counts once for each path to it, so one in a large
-  program can get it refused as `nested_too_deeply`, at the line of a call.
+  unmasks. A mask that's never unmasked counts once for each path to it, so one in a large program can
+  get it refused as `nested_too_deeply`, at the line of a call.
+- Without recursion, if a handler or a function that nothing calls runs out of masks before its depth
+  has passed 1,000,000,000, the refusal is never `nested_too_deeply`, however deep masks or unmasks go
+  later or elsewhere. If it only runs out after that, the refusal may name either fault.
 - An access races if a handler can reach it with interrupts unmasked at the access itself, and one of
   strictly higher priority can reach an access to the same variable, masked or not, where at least one
   of the two is a write. They may be the same statement.

@@ -262,7 +262,7 @@ shows when it was made.
 
 The pages and refusals of 20,000 random programs, half of which may be recursive, are compared with
 a model that runs each handler. So are the races of 10,000 more, and the refusals of 400 large ones
-with a stray unmask. Random sequences of requests are compared with a model of baselines and
+with a stray unmask. The refusals of 2,000 very deep ones are compared with an exact count. Random sequences of requests are compared with a model of baselines and
 reruns, and other tests check that no reply to one member depends on what another has submitted or
 accepted. One script runs 4 MiB programs through the built server, with up to 540,000 races, and
 reruns one among 1 GiB of others. Others run this page's commands: the build steps on replies that

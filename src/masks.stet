@@ -17,6 +17,10 @@ pub data Effect {
 // Each level of calls can double the depth, so a short program could overflow it.
 const max_depth = 1_000_000_000
 
+// Stands for the shift of a routine that leaves more masks on than that. Counting fewer than there
+// are would blame an unmask that has one, so no path is followed past a call of such a routine.
+const countless = Int.max_value()
+
 // A program in which every unmask has a matching mask.
 pub type Followed {
   pub readonly program: Program,
@@ -88,6 +92,7 @@ pub fn follow(take program: Program) -> Followed {
   var walks = List<Walk>(), too_deep = copy estimate.too_deep
   for index in 0..program.routines.size {
     invariant walks.size == index and are_walks(walks, program, effects)
+    invariant estimate.too_deep is not none or are_whole(walks, program, effects)
     invariant estimate.too_deep is none or too_deep is not none
 
     walk = walk_body(program, index, effects)
@@ -95,7 +100,8 @@ pub fn follow(take program: Program) -> Followed {
     walks.push(walk)
   }
 
-  // One stray unmask counts once for each path to it, which can be enough to pass the limit.
+  // An unmatched unmask is named first. It counts once for each path to it, so it may even be what
+  // passes the limit.
   if too_deep is some(refusal) {
     if leaking_recursion(calls, walks) is not none { fail refusal }
     stray = find_unmatched(program, calls, effects, walks) else fail refusal
@@ -134,6 +140,8 @@ fn effect_of(action: Action, effects: [Effect]) -> Effect {
   }
 }
 
+// A walk stops at a call whose shift is `countless`, and then `depths` and `needs` only go that
+// far.
 data Walk { effect: Effect, depths: List<Int> }
 
 // The effects and the shifts say the same of each call in this body.
@@ -148,27 +156,50 @@ spec fn adds_up(walk: Walk, program: Program, shifts: [Int], index: Int) -> Bool
     and every at, depth in walk.depths { depth == depth_at(program, shifts, index, at) }
 }
 
+// The walk is right as far as it goes.
+spec fn is_walk(walk: Walk, program: Program, shifts: [Int], index: Int) -> Bool {
+  (walk.effect.shift == countless
+      or walk.effect.shift == faults.depth_at_end(program, shifts, index))
+    and every at, depth in walk.depths { depth == depth_at(program, shifts, index, at) }
+}
+
 spec fn are_walks(walks: [Walk], program: Program, effects: [Effect]) -> Bool {
+  every index, walk in walks { is_walk(walk, program, shifts_of(effects), index) }
+}
+
+// None of the walks stopped early.
+spec fn are_whole(walks: [Walk], program: Program, effects: [Effect]) -> Bool {
   every index, walk in walks {
     describes(walk.effect, walk.depths, faults.body_of(program, index), effects)
       and adds_up(walk, program, shifts_of(effects), index)
   }
 }
 
+spec fn are_counted(effects: [Effect]) -> Bool {
+  every effect in effects { effect.shift != countless }
+}
+
 // Works out what a routine does, given what its callees do.
 fn walk_body(program: Program, index: Size, effects: [Effect]) -> Walk {
   spec body = faults.body_of(program, index)
-  claim describes(result.effect, result.depths, body, effects)
-  claim adds_up(result, program, shifts_of(effects), index)
+  claim is_walk(result, program, shifts_of(effects), index)
+  claim if are_counted(effects) {
+    describes(result.effect, result.depths, body, effects)
+      and adds_up(result, program, shifts_of(effects), index)
+  }
+
   claim every shifts: List<Int> {
-    if agree(body, effects, shifts) { adds_up(result, program, shifts, index) }
+    if are_counted(effects) and agree(body, effects, shifts) {
+      adds_up(result, program, shifts, index)
+    }
   }
 
   claim every shifts: List<Int> {
     if every statement in body {
       change(statement.action, shifts) <= shift_of(statement.action, effects)
     } {
-      faults.depth_at_end(program, shifts, index) <= result.effect.shift
+      result.effect.shift == countless
+        or faults.depth_at_end(program, shifts, index) <= result.effect.shift
     }
   }
 
@@ -178,6 +209,7 @@ fn walk_body(program: Program, index: Size, effects: [Effect]) -> Walk {
 
     effect = effect_of(statement.action, effects)
     needs = max(needs, effect.needs - depth)
+    if effect.shift == countless { return Walk { effect: Effect { ..effect, needs }, depths } }
     depth += effect.shift
     depths.push(depth)
   }
@@ -207,34 +239,32 @@ fn past_limit(program: Program, index: Size, walk: Walk) -> Refusal? {
   }
 }
 
-// The effects are exact unless a routine is too deep. Then no routine is taken to unmask more than
-// the limit, so a path that runs out of masks by these effects really does.
+// The effects are exact unless a routine is too deep. Then no routine is taken to leave fewer masks
+// on than it does, so a path that runs out of masks by these effects really does.
 data Estimate { effects: List<Effect>, too_deep: Refusal? }
 
 // Works out every routine's effect, callees first. Nothing says how deep a recursion goes, so a
 // recursive function is taken to have no effect, and is refused later if its body has one.
 fn estimate_effects(program: Program, calls: CallGraph) -> Estimate {
   proved require calls.is_recursive.size == program.routines.size
-  claim if succeeds { result.effects.size == program.routines.size }
-  claim if succeeds {
-    every index, effect in result.effects { not calls.is_recursive[index] or effect.shift == 0 }
-  }
+  claim result.effects.size == program.routines.size
+  claim result.too_deep is not none or are_counted(result.effects)
+  claim every index, effect in result.effects { not calls.is_recursive[index] or effect.shift == 0 }
 
   claim every shifts: List<Int> {
     if are_shifts(shifts, program, calls.is_recursive) {
-      (if succeeds {
-        match result.too_deep {
-          none => shifts_of(result.effects) == shifts
-          some(refusal) => is_earned(refusal, program, calls.is_recursive, shifts)
-            and faults.are_at_most(shifts, shifts_of(result.effects))
-        }
-      }) and (if fails refusal { is_earned(refusal, program, calls.is_recursive, shifts) })
+      match result.too_deep {
+        none => shifts_of(result.effects) == shifts
+        some(refusal) => is_earned(refusal, program, calls.is_recursive, shifts)
+          and faults.are_at_most(shifts, shifts_of(result.effects))
+      }
     }
   }
 
   var effects = List.filled(program.routines.size, Effect {}), is_known = copy calls.is_recursive
   var too_deep: Refusal? = none
   for index in calls.components.order {
+    invariant too_deep is not none or are_counted(effects)
     invariant every shifts: List<Int> {
       if are_shifts(shifts, program, calls.is_recursive) {
         match too_deep {
@@ -256,10 +286,12 @@ fn estimate_effects(program: Program, calls: CallGraph) -> Estimate {
 
     walk = walk_body(program, index, effects)
     too_deep = too_deep else past_limit(program, index, walk)
+    Effect { needs, shift } = walk.effect
+    effects[index] = Effect {
+      needs,
+      shift: if shift > max_depth { countless } else { max(shift, -max_depth) },
+    }
 
-    // Counting fewer masks than there are would blame an unmask that has one.
-    if too_deep is some(refusal) and walk.effect.shift > max_depth { fail refusal }
-    effects[index] = Effect { ..walk.effect, shift: max(walk.effect.shift, -max_depth) }
     is_known[index] = true
   }
 
@@ -287,7 +319,7 @@ fn leaking_recursion(calls: CallGraph, walks: [Walk]) -> Size? {
 fn check_recursion(program: Program, calls: CallGraph, effects: [Effect], walks: [Walk]) {
   proved require calls.fits(program)
     and walks.size == program.routines.size
-    and are_walks(walks, program, effects)
+    and are_whole(walks, program, effects)
   claim if succeeds {
     faults.no_recursion_leaves_a_mask(program, calls.is_recursive, shifts_of(effects))
   }
@@ -410,6 +442,7 @@ fn find_short_of_masks(
       if entry.depth < walks[index].effect.needs { return index }
 
       for at, statement in program.routines[index].body {
+        depth_before = walks[index].depths.get(at) else break
         :call(callee) = statement.action else continue
         proof faults.enters_callee(
           program,
@@ -419,7 +452,7 @@ fn find_short_of_masks(
           callee,
           entry.depth,
         )
-        depth = entry.depth + walks[index].depths[at]
+        depth = entry.depth + depth_before
         if shallowest[callee] is some(known) and known.depth <= depth { continue }
         shallowest[callee] = Entry { start: entry.start, depth }
         if calls.components.labels[callee] != component { continue }
