@@ -1,6 +1,6 @@
 #!/usr/bin/env python3
 # Runs README.md's commands against the built server, and checks what README.md says that they do.
-import atexit, json, os, pathlib, re, shutil, subprocess, sys, urllib.error, urllib.request
+import contextlib, json, os, pathlib, re, shutil, subprocess, sys, urllib.error, urllib.request
 
 if not (shutil.which("curl") and shutil.which("jq")):
     pathlib.Path(os.environ["SKIP_FILE"]).write_text("README.md's commands need curl and jq")
@@ -25,20 +25,42 @@ def run(commands):
     return subprocess.run(["sh", "-c", commands], stdout=subprocess.PIPE, text=True, timeout=60)
 
 
-def start():
-    server = subprocess.Popen([os.environ["PROGRAM"]], stdout=subprocess.PIPE)
-    atexit.register(server.kill)
-    assert server.stdout.readline().startswith(b"ready")
-    return server
+def run_block_with(text):
+    found = [block for block in blocks if text in block]
+    assert len(found) == 1, f"README.md should have one block with `{text}`"
+    return run(found[0]).returncode == 0
 
 
+def back_up():
+    return run_block_with("tar -c")
+
+
+def restore():
+    return run_block_with("tar -x")
+
+
+@contextlib.contextmanager
+def server():
+    with open("server.log", "w") as log:
+        process = subprocess.Popen([os.environ["PROGRAM"]], stdout=subprocess.PIPE, stderr=log)
+    try:
+        assert process.stdout.readline().startswith(b"ready")
+        yield
+    finally:
+        process.terminate()
+        process.wait(60)
+
+
+# Returns a session's token, and leaves a key in KEY.
 def new_member(name):
     commands = sign_up.replace("http://127.0.0.1:8080", os.environ["URL"]).replace("ann", name)
-    os.environ["KEY"] = run(commands + 'echo "$KEY"').stdout.strip()
+    token, os.environ["KEY"] = run(commands + 'echo "$TOKEN" "$KEY"').stdout.split()
+    return token
 
 
-def call(method, path, body=""):
-    headers = {"authorization": f"Bearer {os.environ['KEY']}", "content-type": "application/json"}
+def call(method, path, body="", token=None):
+    bearer = token or os.environ["KEY"]
+    headers = {"authorization": f"Bearer {bearer}", "content-type": "application/json"}
     request = urllib.request.Request(os.environ["URL"] + path, body.encode() or None, headers)
     request.method = method
     try:
@@ -86,5 +108,32 @@ def check_main_branch():
     assert build_main("c2", fixed) == (True, fix) and baseline() == fix["id"]
 
 
-server = start()
-check_main_branch()
+def commits():
+    return [summary["commit"] for summary in call("GET", "/submissions")[1]["submissions"]]
+
+
+def check_backup():
+    with server():
+        token = new_member("bo")
+        first = submit("c1", racy)
+        accept(first)
+    assert back_up()
+
+    with server():
+        accept(submit("c2", racy))
+        assert call("DELETE", f"/submissions/{first}")[0] == 204
+        [key] = call("GET", "/keys", token=token)[1]["keys"]
+        assert call("DELETE", f"/keys/{key['id']}", token=token)[0] == 204
+        assert call("GET", "/submissions")[0] == 401
+    assert restore()
+
+    # What was deleted or revoked is back, and what was saved is gone.
+    with server():
+        assert commits() == ["c1"] and baseline() == first
+        [race] = call("GET", f"/submissions/{first}/races")[1]["races"]
+        assert race["variable"] == "count"
+
+
+with server():
+    check_main_branch()
+check_backup()
