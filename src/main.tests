@@ -6,7 +6,7 @@ import time
 import server/access_test { Customer }
 import server/request_search
 import server/scenarios {
-  Reply, TestClient, anonymous, as_user, day, kill, move_clock, start, wait,
+  Reply, TestClient, anonymous, as_user, count_files_containing, day, kill, move_clock, start, wait,
 }
 import server/two_worlds
 
@@ -901,6 +901,20 @@ test "nobody else can tell which reports Ann has accepted" {
     chosen = submit(ann, sharing(["log"]) + racing(["head"]))
     _ = worlds.secretly(owner: ann, outsiders: [bo, anonymous()], () => accept(ann, chosen))
     expect not passed(submit(bo, sharing(["log"]))) and not passed(submit(bo, racing(["head"])))
+  })
+}
+
+test "a deleted program leaves the files within a day, alone or with its account" {
+  with_server(() => {
+    ann = sign_up("ann")
+    id = id_of(submit(ann, counter() + "# a trade secret"))
+    wait(day)
+    expect count_files_containing("a trade secret") > 0
+
+    path = each("/submissions/{id}", "/me")
+    expect ann.call("DELETE", path, `{"password":"ann password"}`).status() == 204
+    wait(day)
+    expect count_files_containing("a trade secret") == 0
   })
 }
 
