@@ -93,4 +93,10 @@ None.
 - A program may be 4 MiB, and gets its verdict within a few seconds, however many races it has.
 - A member may keep 10,000 submissions, 1 GiB of source and 100 keys. Past those, a new one gets 409,
   and nothing old is dropped. Getting a submission back uses no quota.
-- Anyone who can reach the server may sign up. Deleting an account deletes all that it submitted.
+- Anyone who can reach the server may sign up.
+- Deleting an account closes it at once, and what it submitted is then deleted in the background.
+- What's deleted can stay in the server's files for a day. It stays in any backup that has it, and a
+  restore brings it back.
+- Damaged data isn't repaired, and a request that needs it gets 500 `damaged`. A damaged program can't
+  be deleted, and can keep all of its account's programs in the files after the account is deleted,
+  with no limit on how long. README.md has the rest.

@@ -9,6 +9,7 @@ scripts submit every commit, and fail on new reports and new races.
 
 `stet build` writes the server to tmp/main. It listens on `HOST` and `PORT` (127.0.0.1 and 8080),
 and keeps its data in `DATA` (data/). If clients call it by a domain name, list that in `HOSTS`.
+It can't repair that data, so [keep backups](#damaged-data-and-backups).
 
 Sign up, and make a key for your build script:
 
@@ -152,6 +153,63 @@ as in `{"error": "unmatched_unmask", "message": "line 3: …", "line": 3}`, and 
 codes are `bad_syntax`, `duplicate_name`, `unknown_function`, `unknown_variable`, `call_to_handler`,
 `no_handler`, `unbalanced_recursion` and `nested_too_deeply`.
 
+## Damaged data and backups
+
+The server notices damage to its files when it reads them, but doesn't repair it. One flipped bit in
+a saved program does all this, and a restart doesn't help:
+
+- **Reading.** That submission's reports and races get 500 `damaged`, as may those of others that are
+  stored beside it, whoever they belong to. Summaries and the list still work.
+- **Saving.** A build gets 500 `damaged`, and no verdict, if it's a rerun of that submission or has it
+  as its baseline. Other builds go on working for a time. But the store can't merge a damaged file
+  with newer ones, and so in the end stops saving or deleting anyone's submissions.
+- **Deleting.** Deleting that submission gets 500 `damaged`. Deleting its account gets 204 and closes
+  the account, but **its programs can all stay in the files,** including those that aren't damaged. So
+  can anything else in that file that someone deletes.
+
+Summaries, baselines, accounts, keys and the latest programs are in the journal, `DATA`/state.*. If
+that's damaged, the server refuses to start, and exits with 4.
+
+**To learn of damage, watch the server's standard error for the word `damaged`,** as in
+`store: 9092615100.table is damaged`. If an account's deletion is held up, it also says that
+`members.clean_up_removed is stuck`. `/healthz` still gets 200. Starting doesn't check the saved
+programs, so damage to one that nobody reads can go unnoticed for a long time.
+
+### Taking a backup
+
+**Stop the server first,** with SIGTERM or Ctrl-C, and wait for it to exit. Run this where you start
+it, with the same `DATA`, and then start it again:
+
+```sh
+BACKUP=backups/$(date -u +%Y%m%dT%H%M%SZ).tar.gz
+mkdir -p -m 700 backups &&
+  tar -czhf "$BACKUP.part" --exclude '*room' -C "${DATA:-data}" . &&
+  mv "$BACKUP.part" "$BACKUP"
+```
+
+The `room` files only hold spare space on the disk. Copy the backup to another machine, and keep it
+private, since it has every member's programs and password hash. Keep older ones too, because a backup
+copies any damage that nobody has noticed yet.
+
+### Restoring one
+
+**Stop the server first** in the same way, run this, and then start it again:
+
+```sh
+BACKUP=$(ls backups/*.tar.gz | tail -n 1)  # The newest. Name an older one if that has the damage.
+DIR=${DATA:-data} && DIR=${DIR%/} && mkdir -p "$DIR" &&
+  NEW=$(mktemp -d "$DIR.XXXXXX") &&
+  tar -xzf "$BACKUP" -C "$NEW" &&
+  mv "$DIR" "$NEW.replaced" && mv "$NEW" "$DIR"
+```
+
+That leaves the data that it replaced beside the new, in a folder whose name ends with `.replaced`.
+Remove that once the server works.
+
+**A restore brings back whatever was deleted or revoked since the backup:** submissions, accounts,
+keys and sessions. So delete or revoke those again. It also loses whatever was saved since, and puts
+each baseline back where it was, which may accept a report or a race again.
+
 ## What's proved, and what's tested
 
 ### Proved
@@ -258,6 +316,9 @@ shows when it was made.
   requests that arrive at once, and in data from before reruns were given back.
 - That an `idempotency-key` makes no difference to a submission, even one that an earlier release stored.
 - How long a verdict takes.
+- Backups, restores and what damage does, except that it stops all saving in the end. That's the
+  store's own warning.
+- That a deleted program leaves undamaged files within a day.
 - The size of a page, the list of submissions, accounts, keys, compression, and surviving a crash.
 
 The pages and refusals of 20,000 random programs, half of which may be recursive, are compared with
@@ -266,4 +327,5 @@ with a stray unmask. The refusals of 2,000 very deep ones are compared with an e
 reruns, and other tests check that no reply to one member depends on what another has submitted or
 accepted. One script runs 4 MiB programs through the built server, with up to 540,000 races, and
 reruns one among 1 GiB of others. Others run this page's commands: the build steps on replies that
-aren't a verdict, and the main branch's against the built server.
+aren't a verdict, and the main branch's step, a backup and a restore against the built server, with
+a bit flipped in its files.
