@@ -52,6 +52,21 @@ fn widest_recursion() -> Text {
   source + "}" + callees
 }
 
+// Masks double at each of as many levels as can fit, and the handler runs out before it gets to
+// them.
+fn deepest_masks() -> Text {
+  levels = 100_000
+  var source = "handler h priority 1 \{ call f{levels} } function f0 \{ unmask mask mask }"
+  for n in 1..=levels { source.add("function f{n}\{call f{n - 1} call f{n - 1}}") }
+  source.pad_end(max_source_bytes)
+}
+
+// As many byte order marks as can fit.
+fn most_marks() -> Text {
+  handler = `handler h priority 1 { }`
+  "\u{feff}".repeat((max_source_bytes - handler.size) / 3) + handler
+}
+
 // A program, how many races it has, and the last of them.
 data Racy { source: Text, count: Int, variable: Text, inside: Text, calls: Int = 0 }
 
@@ -213,6 +228,9 @@ fn main() {
   for source in [largest_recursion(), widest_recursion()] {
     if refusal_code(api, source) != "unbalanced_recursion" { panic("the refusal is wrong") }
   }
+
+  if refusal_code(api, deepest_masks()) != "unmatched_unmask" { panic("the refusal is wrong") }
+  if not submit_in_time(api, most_marks()).passed { panic("a byte order mark isn't a space") }
 
   for racy in [most_races(), races_in_a_long_name(), longest_racing_chain()] {
     check_races(api, racy)
