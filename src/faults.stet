@@ -217,10 +217,6 @@ pub proof fn stays_unmatched(
   require is_earned(refusal, program, is_recursive, upper)
   claim is_earned(refusal, program, is_recursive, lower)
 
-  prove every index in 0..program.routines.size {
-    depth_at_end(program, lower, index) <= depth_at_end(program, upper, index)
-  }
-
   prove every start in 0..program.routines.size {
     if runs_out(program, upper, start, refusal.line) {
       runs_out(program, lower, start, refusal.line)

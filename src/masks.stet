@@ -92,7 +92,6 @@ pub fn follow(take program: Program) -> Followed {
   var walks = List<Walk>(), too_deep = copy estimate.too_deep
   for index in 0..program.routines.size {
     invariant walks.size == index and are_walks(walks, program, effects)
-    invariant estimate.too_deep is not none or are_whole(walks, program, effects)
     invariant estimate.too_deep is none or too_deep is not none
 
     walk = walk_body(program, index, effects)
@@ -140,8 +139,7 @@ fn effect_of(action: Action, effects: [Effect]) -> Effect {
   }
 }
 
-// A walk stops at a call whose shift is `countless`, and then `depths` and `needs` only go that
-// far.
+// A walk stops at a call whose shift is `countless`, so `depths` and `needs` only go that far.
 data Walk { effect: Effect, depths: List<Int> }
 
 // The effects and the shifts say the same of each call in this body.
@@ -264,6 +262,7 @@ fn estimate_effects(program: Program, calls: CallGraph) -> Estimate {
   var effects = List.filled(program.routines.size, Effect {}), is_known = copy calls.is_recursive
   var too_deep: Refusal? = none
   for index in calls.components.order {
+    // So a walk can only stop early in a program that's refused anyway.
     invariant too_deep is not none or are_counted(effects)
     invariant every shifts: List<Int> {
       if are_shifts(shifts, program, calls.is_recursive) {
@@ -386,8 +385,6 @@ fn find_unmatched(
 
   var last_round = List.filled(program.routines.size, 0)
   for component in reverse 0..calls.components.count {
-    invariant shallowest.size == program.routines.size and are_entries(shallowest, program, shifts)
-
     index = find_short_of_masks(
       program,
       calls,
