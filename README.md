@@ -314,18 +314,18 @@ shows when it was made.
 - That a program from before there were variables is read as it was, and that data saved then opens.
 - That a rerun finds its earlier submission: after a restart, with a full quota, among identical
   requests that arrive at once, and in data from before reruns were given back.
-- That an `idempotency-key` makes no difference to a submission, even one that an earlier release stored.
+- That an `idempotency-key` makes no difference to a submission, even if an earlier release stored it.
 - How long a verdict takes.
-- Backups, restores and what damage does, except that it stops all saving in the end. That's the
-  store's own warning.
+- Backups, restores and what damage does. That it stops all saving in the end is the store's own
+  warning, and isn't tested here.
 - That a deleted program leaves undamaged files within a day.
 - The size of a page, the list of submissions, accounts, keys, compression, and surviving a crash.
 
 The pages and refusals of 20,000 random programs, half of which may be recursive, are compared with
 a model that runs each handler. So are the races of 10,000 more, and the refusals of 400 large ones
-with a stray unmask. The refusals of 2,000 very deep ones are compared with an exact count. Random sequences of requests are compared with a model of baselines and
-reruns, and other tests check that no reply to one member depends on what another has submitted or
-accepted. One script runs 4 MiB programs through the built server, with up to 540,000 races, and
-reruns one among 1 GiB of others. Others run this page's commands: the build steps on replies that
-aren't a verdict, and the main branch's step, a backup and a restore against the built server, with
-a bit flipped in its files.
+with a stray unmask. The refusals of 2,000 very deep ones are compared with an exact count. Random
+sequences of requests are compared with a model of baselines and reruns, and other tests check that
+no reply to one member depends on what another has submitted or accepted. One script runs 4 MiB
+programs through the built server, with up to 540,000 races, and reruns one among 1 GiB of others.
+Others run this page's commands: the build steps on replies that aren't a verdict, and the main
+branch's step, a backup and a restore against the built server, with a bit flipped in its files.
