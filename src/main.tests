@@ -926,3 +926,127 @@ test "an old session needs the password to delete the account" {
     expect ann.call("DELETE", "/me", `{"password":"ann password"}`).status() == 204
   })
 }
+
+fn expect_refusal(source: Str, code: Str, message: Str) {
+  with_server(() => {
+    reply = submit(sign_up("ann"), source)
+    expect reply.status() == 422 and reply.text_at("error") == code
+    expect reply.text_at("message") == message
+  })
+}
+
+test "an unmatched unmask's message says where its path starts" {
+  (body, origin) = each(("", "unlock"), ("call unlock", "h"))
+  expect_refusal(
+    "handler h priority 1 \{ {body} }\nfunction unlock \{ unmask }",
+    "unmatched_unmask",
+    "line 2: this unmask has no matching mask before it, on a path from `{origin}`",
+  )
+}
+
+test "an unbalanced recursion's message says which way it's unbalanced" {
+  (handler, function, rule) = each(
+    ("call r", "mask call r", "has to unmask all that it masks"),
+    ("mask call r", "unmask mask call r", "can't unmask what its caller masked"),
+  )
+
+  expect_refusal(
+    "handler h priority 1 \{ {handler} }\nfunction r \{ {function} }",
+    "unbalanced_recursion",
+    "line 2: `r` is recursive, so it {rule}",
+  )
+}
+
+test "the message for a program that's too deep gives the limit" {
+  var source = "handler h priority 1 \{ call m30 }\nfunction m0 \{ mask }\n"
+  for n in 1..=30 {
+    source.add("function m{n} \{ call m{n - 1} call m{n - 1} }\n")
+  }
+
+  expect_refusal(
+    source,
+    "nested_too_deeply",
+    "line 32: masks or unmasks nest more than 1,000,000,000 deep",
+  )
+}
+
+// Both of its functions are reported.
+const logger = """
+  handler timer priority 1 \{ call log }
+  handler uart priority 2 \{ call log }
+  function log \{ call put }
+  function put \{ }
+  """
+
+test "a page of reports starts at the routine that `from` counts to" {
+  with_server(() => {
+    ann = sign_up("ann")
+    path = "/submissions/{id_of(submit(ann, logger))}/reports"
+    pages = [2, 3, 4].map(from => ann.get("{path}?from={from}"))
+    expect pages.map(reported_in) == [["log", "put"], ["put"], []]
+    expect pages.all(page => page.json_at("next") == "null")
+    expect ann.get("{path}?from=-1").status() == 400
+  })
+}
+
+test "an accepted report stays accepted when another handler joins it" {
+  with_server(() => {
+    ann = sign_up("ann")
+    expect accept(ann, submit(ann, logger)).status() == 200
+    joined = submit(ann, logger + "\nhandler dma priority 3 \{ call put }")
+    expect is_saved(joined) and passed(joined)
+    expect joined.int_at("report_count") == 2 and joined.int_at("new_report_count") == 0
+
+    page = ann.get("/submissions/{id_of(joined)}/reports")
+    expect reported_in(page) == ["log", "put"] and page.json_at("reports.1.is_new") == "false"
+    expect page.text_at("reports.1.preempting.handler") == "dma"
+  })
+}
+
+test "a project's name, a commit and a program each have a limit in bytes" {
+  with_server(() => {
+    ann = sign_up("ann")
+    expect is_saved(build(ann, "", logger, "p".repeat(100)))
+    expect build(ann, "", logger, "p".repeat(101)).status() == 400
+
+    commit = "é".repeat(100).percent_encode()
+    expect is_saved(build(ann, commit, logger))
+    expect build(ann, commit + "x", logger).status() == 400
+
+    too_large = submit(ann, logger.pad_end(4_194_305))
+    expect too_large.status() == 413 and too_large.text_at("error") == "too_large"
+    expect listed_ids(ann).size == 2
+  })
+}
+
+fn ids_in(page: Reply) -> List<Text> {
+  List.filled_by(page.int_at("submissions.size"), i => page.text_at("submissions.{i}.id"))
+}
+
+test "a page of the list has 50 submissions, unless it asks for 1 to 200" {
+  with_server(() => {
+    ann = sign_up("ann")
+    ids = List.filled_by(51, _ => id_of(submit(ann, logger))).reversed()
+    first = ann.get("/submissions")
+    expect ids_in(first) == ids[..50]
+    last = ann.get("/submissions?from={first.text_at("next")}")
+    expect ids_in(last) == ids[50..] and last.json_at("next") == "null"
+
+    expect ids_in(ann.get("/submissions?limit=200")) == ids
+    for limit in [0, 201] { expect ann.get("/submissions?limit={limit}").status() == 400 }
+  })
+}
+
+test "a key outlasts the session that made it, but not its account" {
+  with_server(() => {
+    ann = sign_up("ann")
+    script = script_with(new_key(ann))
+    id = id_of(submit(script, logger))
+    expect ann.post("/logout", "").status() == 204
+    expect ann.get("/submissions").status() == 401
+    expect script.get("/submissions/{id}").status() == 200
+
+    expect log_in("ann").delete("/me").status() == 204
+    expect submit(script, logger).status() == 401
+  })
+}

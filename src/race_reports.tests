@@ -22,6 +22,20 @@ test "pages of any size add up to all of the races, whichever name is long" (max
   expect page(found, Set(), Wanted { from: 99 }, max_bytes) == Page { races: [], next: none }
 }
 
+test "a page ends at the first race that it's too full for" {
+  source = """
+    variable count
+    handler timer priority 1 \{ call tick }
+    handler uart priority 2 \{ write count }
+    function tick \{ read count write count }
+    """
+
+  // The first race counts as 281 bytes.
+  found = Races.of(analysis.analyze(source))
+  expect page(found, Set(), Wanted {}, 280).next == 1
+  expect page(found, Set(), Wanted {}, 281).next is none
+}
+
 test "a saved submission's races are sent only if they're still the ones that it was judged by" {
   source = `variable x handler a priority 1 { read x write x } handler b priority 2 { write x }`
   races = analysis.Findings.of(source).races

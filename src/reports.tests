@@ -54,6 +54,13 @@ test "pages of any size add up to all of the reports" (max_bytes: u16) {
   expect names == List.filled_by(20, n => "f{n}")
 }
 
+test "a page ends at the first report that it's too full for" {
+  // The report of `log` counts as 208 bytes, and `flush` is the fifth routine.
+  found = analysis.analyze(source)
+  expect page(found, Set(), Wanted {}, 207).next == 4
+  expect page(found, Set(), Wanted {}, 208).next is none
+}
+
 expect page(analysis.analyze(source), Set(), Wanted { from: 99 }, 1000)
   == Page { reports: [], next: none }
 
