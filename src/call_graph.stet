@@ -31,6 +31,17 @@ pub fn CallGraph.of(program: Program) -> CallGraph {
   CallGraph { components, is_recursive, is_start: starts_of(program) }
 }
 
+// Every routine, each after those of its callees that aren't recursive. The recursive ones come
+// last, in the order of the source. Of several routines that are too deep, the first here is named.
+pub fn CallGraph.walking_order(self) -> List<Size> {
+  var order = @components.order.filter(index => not @is_recursive[index]).map(index => Size(index))
+  for index, is_recursive in @is_recursive {
+    if is_recursive { order.push(index) }
+  }
+
+  order
+}
+
 fn starts_of(program: Program) -> List<Bool> {
   claim result.size == program.routines.size
   claim every index, is_start in result { is_start == faults.is_start(program, index) }
