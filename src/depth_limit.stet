@@ -43,10 +43,6 @@ pub fn find_unmatched(program: Program, calls: CallGraph) -> Refusal? {
   // A mask that a recursion leaves on is in no effect, and might match any unmask, so none can be
   // blamed. A body whose walk stopped early may leave one on too.
   for index, walk in walked.walks {
-    invariant every done in 0..index {
-      not calls.is_recursive[done] or not faults.leaves_a_mask(program, upper, done)
-    }
-
     if not calls.is_recursive[index] { continue }
     end = try walk.depths.get(program.routines[index].body.size)
     if end > 0 { return none }

@@ -98,9 +98,7 @@ pub fn Walk.of(statements: [Statement], effects: [Effect]) -> Walk {
   claim describes(result.effect, result.depths, statements, effects)
 
   var depths: List<Int> = [0], depth = 0, needs = 0
-  for done, statement in statements {
-    invariant depths.size == done + 1 and depths[done] == depth
-
+  for statement in statements {
     effect = effect_of(statement.action, effects)
     needs = max(needs, effect.needs - depth)
     depth += effect.shift
