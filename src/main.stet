@@ -1,5 +1,5 @@
 // A service that checks interrupt-handler programs for functions that two handlers may be inside at
-// once. NOTES.md lists what must always hold.
+// once, and for races on the variables that they share. NOTES.md lists what must always hold.
 
 import cores
 import settings

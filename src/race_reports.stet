@@ -1,6 +1,7 @@
 // Races as a build script sees them, with names and lines in place of indexes.
 import json { Json }
 import ./analysis
+import ./findings { races_just }
 import ./masks { Followed }
 import ./program { Kind }
 import ./race_names { RaceNames }
@@ -88,7 +89,7 @@ pub spec fn is_page(page: Page, found: Races, new: Set<Size>, wanted: Wanted) ->
 // The JSON of a page of a saved submission's races. Like its reports, they're worked out again from
 // its source, and this returns none if they aren't the ones that were saved.
 pub fn saved_page(contents: Contents, wanted: Wanted, max_bytes: Size) -> Text? {
-  claim if analysis.races_just(contents.source, contents.races) { result is not none }
+  claim if races_just(contents.source, contents.races) { result is not none }
   claim if result is some(text) {
     found = Races.of(analysis.analyze(contents.source))
     RaceNames.of(found) == contents.races and any sent: Page {

@@ -38,7 +38,7 @@ test "a page ends at the first race that it's too full for" {
 
 test "a saved submission's races are sent only if they're still the ones that it was judged by" {
   source = `variable x handler a priority 1 { read x write x } handler b priority 2 { write x }`
-  races = analysis.Findings.of(source).races
+  races = findings.Findings.of(source).races
   saved = Contents { source: copy source.bytes, reported: [], new: [], races, new_races: [1] }
   text = saved_page(saved, Wanted { only_new: true }, 1000) else panic("nothing has changed")
   expect json.decode<Page>(text).races.map(race => race.preempted.access) == [:write]

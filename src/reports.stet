@@ -3,6 +3,7 @@ import json { Json }
 import server/http
 import ./analysis { Analysis, Hazard }
 import ./call_paths { Path }
+import ./findings { reports_just }
 import ./masks { Followed }
 import ./reach
 import ./state { Contents }
@@ -117,7 +118,7 @@ proof fn only_new_is_a_filter(found: Analysis, new: Set<Text>, from: Int) {
 // a later release might find others than were saved. Then this returns none, since they would
 // contradict the submission's verdict.
 pub fn saved_page(contents: Contents, wanted: Wanted, max_bytes: Size) -> Text? {
-  claim if analysis.reports_just(contents.source, contents.reported) { result is not none }
+  claim if reports_just(contents.source, contents.reported) { result is not none }
   claim if result is some(text) {
     any sent: Page {
       json.spells(text, sent)

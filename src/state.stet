@@ -4,7 +4,7 @@ import server/private_rows { Private }
 import server/saved_state { Tx }
 import server/store
 import ./access { Viewer }
-import ./analysis { Findings }
+import ./findings { Findings, races_just, reports_just }
 import ./race_names { RaceNames }
 import ./verdicts
 
@@ -133,8 +133,8 @@ pub fn State.add_submission(
   claim @contents.row(viewer.key(id)) is some(row)
     and access.open(viewer, row) is some(saved)
     and saved.source == findings.source
-    and analysis.reports_just(saved.source, saved.reported)
-    and analysis.races_just(saved.source, saved.races)
+    and reports_just(saved.source, saved.reported)
+    and races_just(saved.source, saved.races)
 
   contents = Contents.of(findings, new, new_races)
   @submissions.insert(viewer.key(id), Private(viewer.member(), submission))

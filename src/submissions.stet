@@ -6,8 +6,8 @@ import server/rules
 import server/saved_state { Tx }
 import server/verbs { Verbs }
 import ./access { Viewer }
-import ./analysis { Findings }
 import ./baselines
+import ./findings { Findings }
 import ./program { Refusal }
 import ./race_reports
 import ./reports

@@ -2,7 +2,7 @@
 // route, and when it's given back. It doesn't run, since other writers would wait while it went
 // through all the names again.
 import ./access { Viewer }
-import ./analysis
+import ./findings { races_just, reports_just }
 import ./race_names { RaceNames }
 import ./state { Contents, RowKey, State, Submission }
 
@@ -32,8 +32,8 @@ pub spec fn still_stands(
     and access.open(viewer, row) == submission
     and contents_at(state, viewer, (viewer.member(), id)) is some(contents)
     and contents.source == source
-    and analysis.reports_just(source, contents.reported)
-    and analysis.races_just(source, contents.races)
+    and reports_just(source, contents.reported)
+    and races_just(source, contents.races)
     and counts_match(submission, contents)
     and follows_baseline(Submission { ..submission, baseline }, contents, state, viewer)
 }
