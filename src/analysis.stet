@@ -135,11 +135,6 @@ pub spec fn name_of(followed: Followed, routine: Int) -> Text {
 // In the order of the source.
 pub fn Analysis.reported_names(self) -> List<Text> {
   spec routines = @followed.program.routines
-  claim every name: Text {
-    result.has(name)
-      == any index in 0..routines.size { routines[index].name == name and @is_reported(index) }
-  }
-
   claim result == range_list(0, routines.size)
     .filter(index => @is_reported(index))
     .map(index => name_of(@followed, index))

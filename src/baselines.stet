@@ -6,8 +6,9 @@ import server/http { Request, Response, SignedIn }
 import server/private_rows { Private }
 import server/verbs { Verbs }
 import ./access { Viewer }
+import ./findings { Findings }
 import ./race_names { RaceNames }
-import ./state { Baseline, database, ProjectName, State }
+import ./state { Baseline, Contents, database, ProjectName, State }
 import ./verdicts
 
 pub fn add_routes(edit router: http.Router<Text>) {
@@ -16,38 +17,36 @@ pub fn add_routes(edit router: http.Router<Text>) {
   router.write("DELETE /baselines/:project", clear)
 }
 
-// `baseline` is the submission that was compared with, `new` has the functions that it didn't
-// report, and `new_races` has the indexes of the races that it didn't have.
-pub data Comparison { baseline: Text?, new: List<Text>, new_races: List<Size> }
+// `baseline` is the submission that was compared with. `contents` has what was found, and says
+// which of that is new.
+pub data Comparison { baseline: Text?, contents: Contents }
 
-pub fn compare(
-  state: State,
-  viewer: Viewer,
-  project: Str,
-  reported: [Text],
-  races: RaceNames,
-) -> Comparison {
-  claim if succeeds and result.baseline is none { result.new == verdicts.new_names(reported, []) }
-
-  baseline = access.baseline(state, viewer, project) else return Comparison {
-    baseline: none,
-    new: reported,
-    new_races: races.new_since(RaceNames {}),
+pub fn compare(state: State, viewer: Viewer, project: Str, findings: Findings) -> Comparison {
+  claim if succeeds {
+    result.contents.source == findings.source
+      and result.contents.reported == findings.reported
+      and result.contents.races == findings.races
   }
 
-  accepted = access.contents(state, viewer, baseline.submission)
-  Comparison {
-    baseline: baseline.submission,
-    new: not_accepted(reported, accepted.reported),
-    new_races: races.new_since(accepted.races),
+  claim if succeeds {
+    result.baseline == verdicts.baseline_of(state, viewer, project)
+      and verdicts.is_compared_with(result.baseline, result.contents, state, viewer)
   }
+
+  Findings { source, reported, races } = findings
+  baseline = access.baseline(state, viewer, project).map(it => copy it.submission)
+  (new, new_races) = match baseline {
+    none => (copy reported, races.new_since(RaceNames {}))
+    some(id) => {
+      accepted = access.contents(state, viewer, id)
+      (not_accepted(reported, accepted.reported), races.new_since(accepted.races))
+    }
+  }
+
+  Comparison { baseline, contents: Contents { source, reported, new, races, new_races } }
 }
 
 fn not_accepted(reported: [Text], accepted: [Text]) -> List<Text> {
-  claim every name: Text {
-    result.has(name) == (reported.has(name) and not accepted.has(name))
-  }
-
   claim result == verdicts.new_names(reported, accepted)
 
   known = Set.of(accepted)

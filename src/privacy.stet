@@ -5,7 +5,7 @@
 import error
 import ./access { Viewer }
 import ./baselines { Comparison }
-import ./race_names { RaceNames }
+import ./findings { Findings }
 import ./reruns
 import ./state { Baseline, Contents, RowKey, State, Submission }
 
@@ -14,7 +14,7 @@ pub type Lookup =
   | submission(Text)
   | contents(Text)
   | baseline(Text)
-  | comparison(Text, List<Text>, RaceNames)
+  | comparison(Text, Findings)
   | duplicate(Text, Submission, Contents)
 
 type Answer =
@@ -30,8 +30,8 @@ fn look_up(state: State, viewer: Viewer, lookup: Lookup) -> Answer {
     :submission(id) => :submission(access.submission(state, viewer, id))
     :contents(id) => :contents(access.contents(state, viewer, id))
     :baseline(project) => :baseline(access.baseline(state, viewer, project))
-    :comparison(project, names, races) =>
-      :comparison(baselines.compare(state, viewer, project, names, races))
+    :comparison(project, findings) =>
+      :comparison(baselines.compare(state, viewer, project, findings))
     :duplicate(id, submission, contents) =>
       :duplicate(reruns.duplicates(state, viewer, id, submission, contents))
   }

@@ -4,7 +4,7 @@ import server/private_rows { Private }
 import server/saved_state { Tx }
 import server/store
 import ./access { Viewer }
-import ./findings { Findings, races_just, reports_just }
+import ./findings { races_just, reports_just }
 import ./race_names { RaceNames }
 import ./verdicts
 
@@ -40,16 +40,6 @@ pub data Contents {
   new: List<Text>,       // Those of them that the baseline didn't report.
   races: RaceNames = RaceNames {},
   new_races: List<Size> = [],  // The indexes of those that the baseline didn't have.
-}
-
-pub fn Contents.of(findings: Findings, new: [Text], new_races: [Size]) -> Contents {
-  Contents {
-    source: findings.source,
-    reported: findings.reported,
-    new,
-    races: findings.races,
-    new_races,
-  }
 }
 
 pub type Digest = [u8; 32]
@@ -125,18 +115,18 @@ pub fn State.add_submission(
   viewer: Viewer,
   id: Str,
   take submission: Submission,
-  findings: Findings,
-  new: [Text],
-  new_races: [Size],
+  take contents: Contents,
 ) {
+  proved require reports_just(contents.source, contents.reported)
+  proved require races_just(contents.source, contents.races)
+
   // The saved names are those that the saved source reports.
   claim @contents.row(viewer.key(id)) is some(row)
     and access.open(viewer, row) is some(saved)
-    and saved.source == findings.source
+    and saved.source == (old contents).source
     and reports_just(saved.source, saved.reported)
     and races_just(saved.source, saved.races)
 
-  contents = Contents.of(findings, new, new_races)
   @submissions.insert(viewer.key(id), Private(viewer.member(), submission))
   @contents.insert(viewer.key(id), Private(viewer.member(), contents))
 }

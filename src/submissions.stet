@@ -6,13 +6,13 @@ import server/rules
 import server/saved_state { Tx }
 import server/verbs { Verbs }
 import ./access { Viewer }
-import ./baselines
+import ./baselines { Comparison }
 import ./findings { Findings }
 import ./program { Refusal }
 import ./race_reports
 import ./reports
 import ./reruns
-import ./state { Commit, Contents, database, ProjectName, State, Submission }
+import ./state { Commit, database, ProjectName, State, Submission }
 import ./verdicts
 
 const max_source_bytes = 4 << 20
@@ -122,26 +122,25 @@ fn save_or_give_back(
       and verdicts.still_stands(old state, viewer, id, submission, findings.source)
   }
 
-  comparison = baselines.compare(state, viewer, origin.project, findings.reported, findings.races)
+  Comparison { baseline, contents } = baselines.compare(state, viewer, origin.project, findings)
   submission = Submission {
     project: origin.project,
     commit: origin.commit,
     submitted_at: tx.now,
-    source_bytes: findings.source.size,
-    report_count: findings.reported.size,
-    baseline: comparison.baseline,
-    new_report_count: comparison.new.size,
-    race_count: findings.races.entries.size,
-    new_race_count: comparison.new_races.size,
+    source_bytes: contents.source.size,
+    report_count: contents.reported.size,
+    baseline,
+    new_report_count: contents.new.size,
+    race_count: contents.races.entries.size,
+    new_race_count: contents.new_races.size,
   }
 
-  contents = Contents.of(findings, comparison.new, comparison.new_races)
   if reruns.original_of(state, viewer, submission, contents) is some(original) {
     return :given_back(original.id, original.submission)
   }
 
   id = tx.new_id()
-  state.add_submission(viewer, id, submission, findings, comparison.new, comparison.new_races)
+  state.add_submission(viewer, id, submission, contents)
   :saved(id, submission)
 }
 

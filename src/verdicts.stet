@@ -38,7 +38,21 @@ pub spec fn still_stands(
     and follows_baseline(Submission { ..submission, baseline }, contents, state, viewer)
 }
 
-spec fn baseline_of(state: State, viewer: Viewer, project: Text) -> Text? {
+// The contents mark as new just the reports and races that this baseline doesn't have.
+pub spec fn is_compared_with(
+  baseline: Text?,
+  contents: Contents,
+  state: State,
+  viewer: Viewer,
+) -> Bool {
+  match baseline {
+    none => marks_new(contents, [], RaceNames {})
+    some(id) => contents_at(state, viewer, (viewer.member(), id)) is some(accepted)
+      and marks_new(contents, accepted.reported, accepted.races)
+  }
+}
+
+pub spec fn baseline_of(state: State, viewer: Viewer, project: Text) -> Text? {
   access.open(viewer, try state.baselines.row((viewer.member(), project)))?.submission
 }
 
@@ -76,12 +90,16 @@ spec fn is_judged(
   accepted: [Text],
   accepted_races: RaceNames,
 ) -> Bool {
-  contents.new == new_names(contents.reported, accepted)
-    and are_new_races(contents.new_races, contents.races, accepted_races)
+  marks_new(contents, accepted, accepted_races)
     // No build passes with a report or a race that nobody accepted, or fails without one.
     and submission.has_passed()
       == (accepts_all(accepted, contents.reported)
         and accepts_all_races(accepted_races, contents.races))
+}
+
+spec fn marks_new(contents: Contents, accepted: [Text], accepted_races: RaceNames) -> Bool {
+  contents.new == new_names(contents.reported, accepted)
+    and are_new_races(contents.new_races, contents.races, accepted_races)
 }
 
 pub spec fn new_names(reported: [Text], accepted: [Text]) -> [Text] {
