@@ -6,7 +6,8 @@ import ./analysis
 import ./program { Fault, Kind }
 import ./race_reports { AccessWitness }
 import ./races { Races }
-import ./reports { Report, Step, Witness }
+import ./reports { Report }
+import ./witnesses { Step, Witness }
 
 type Op = call(Int) | mask | unmask | access(Kind, Int)
 data Sketch { priority: Int?, body: List<Op> }

@@ -7,8 +7,9 @@ import ./program { Kind }
 import ./race_names { RaceNames }
 import ./race_rules { access_at }
 import ./races { access_of, Race, Races, Side }
-import ./reports { Step, Wanted, Witness }
+import ./reports { Wanted }
 import ./state { Contents }
+import ./witnesses { path_bytes, Step, Witness }
 
 // A handler's path to an access, which is in the body named by `inside`.
 pub data AccessWitness {
@@ -34,7 +35,7 @@ pub Page is Json { writes_null = true }
 // The witness gives the side's path, and its access's body, kind and line.
 pub spec fn shows(shown: AccessWitness, followed: Followed, side: Side) -> Bool {
   witness = Witness { handler: shown.handler, priority: shown.priority, path: shown.path }
-  reports.shows(witness, followed, side.path, side.site.routine)
+  witnesses.shows(witness, followed, side.path, side.site.routine)
     and followed.program.routines.get(side.site.routine) is some(routine)
     and routine.name == shown.inside
     and routine.body.get(side.site.at)?.line == shown.line
@@ -118,7 +119,7 @@ pub fn page(found: Races, new: Set<Size>, wanted: Wanted, max_bytes: Size) -> Pa
     if bytes > max_bytes { return Page { races: listed, next: index } }
 
     report = report_of(found, new, index)
-    bytes += report.variable.size + report.preempted.rough_bytes() + report.preempting.rough_bytes()
+    bytes += report.rough_bytes()
     listed.push(report)
   }
 
@@ -142,7 +143,7 @@ fn access_witness(followed: Followed, side: Side) -> AccessWitness {
   claim if race_rules.is_real(followed, side) { shows(result, followed, side) }
 
   routine = followed.program.routines[side.site.routine]
-  Witness { handler, priority, path } = reports.witness(followed, side.path)
+  Witness { handler, priority, path } = Witness.of(followed, side.path)
   AccessWitness {
     handler,
     priority,
@@ -153,7 +154,15 @@ fn access_witness(followed: Followed, side: Side) -> AccessWitness {
   }
 }
 
+// What a race's JSON takes apart from its names and steps: 58 for its own keys and punctuation, 73
+// for each side's, and 26 for the digits of their priorities and lines.
+const race_bytes = 230
+
 // About how long its JSON is.
-fn AccessWitness.rough_bytes(self) -> Int {
-  115 + @handler.size + @inside.size + @path.sum(step => step.rough_bytes())
+fn RaceReport.rough_bytes(self) -> Int {
+  race_bytes + @variable.size + side_bytes(@preempted) + side_bytes(@preempting)
+}
+
+fn side_bytes(side: AccessWitness) -> Int {
+  side.handler.size + side.inside.size + path_bytes(side.path)
 }

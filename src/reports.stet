@@ -2,16 +2,11 @@
 import json { Json }
 import server/http
 import ./analysis { Analysis, Hazard }
-import ./call_paths { Path }
 import ./findings { reports_just }
 import ./masks { Followed }
-import ./reach
 import ./state { Contents }
 import ./verdicts
-
-// A call of this function, on this line.
-pub data Step { call: Text, line: Int }
-pub data Witness { handler: Text, priority: Int, path: List<Step> }
+import ./witnesses { path_bytes, shows, Witness }
 
 pub data Report is Json {
   function: Text,
@@ -27,19 +22,6 @@ pub Page is Json { writes_null = true }
 
 // `from` is the index of the routine to start at, or of the race.
 pub data Wanted is http.Query { from: Size = 0, only_new: Bool = false }
-
-// The witness gives the path's handler and priority, and for each call its line and what it enters.
-pub spec fn shows(witness: Witness, followed: Followed, path: Path, end: Int) -> Bool {
-  routines = followed.program.routines
-  routines.get(path.handler)?.name == witness.handler
-    and routines.get(path.handler)?.priority == witness.priority
-    and witness.path.size == path.calls.size
-    and every i, site in path.calls {
-      routines.get(site.routine)?.body.get(site.at)?.line == witness.path[i].line
-        and routines.get(call_paths.routine_after(path.calls, i + 1, end))?.name
-          == witness.path[i].call
-    }
-}
 
 // The report names the function, and shows the best hazard in it, each path on its own side.
 pub spec fn is_report_of(
@@ -172,7 +154,7 @@ pub fn page(found: Analysis, new: Set<Text>, wanted: Wanted, max_bytes: Size) ->
     if bytes > max_bytes { return Page { reports, next: index } }
 
     report = report_of(found, new, index)
-    bytes += report.function.size + report.preempted.rough_bytes() + report.preempting.rough_bytes()
+    bytes += report.rough_bytes()
     reports.push(report)
   }
 
@@ -188,30 +170,18 @@ fn report_of(found: Analysis, new: Set<Text>, function: Size) -> Report {
     function: routine.name,
     line: routine.line,
     is_new: new.has(routine.name),
-    preempted: witness(found.followed, hazard.preempted),
-    preempting: witness(found.followed, hazard.preempting),
+    preempted: Witness.of(found.followed, hazard.preempted),
+    preempting: Witness.of(found.followed, hazard.preempting),
   }
 }
 
-pub fn witness(followed: Followed, path: Path) -> Witness {
-  claim every end: Size {
-    if call_paths.leads_to(followed, path.handler, path.calls, end) {
-      shows(result, followed, path, end)
-    }
-  }
-
-  routines = followed.program.routines
-  steps = path.calls.map(site => {
-    statement = routines[site.routine].body[site.at]
-    :call(callee) = statement.action else panic("a path is made of calls")
-    Step { call: routines[callee].name, line: statement.line }
-  })
-
-  priority = reach.priority_of(followed, path.handler)
-  Witness { handler: routines[path.handler].name, priority, path: steps }
-}
+// What a report's JSON takes apart from its names and steps: 66 for its own keys and punctuation,
+// 36 for each witness's, and 2 for digits.
+const report_bytes = 140
 
 // About how long its JSON is.
-fn Witness.rough_bytes(self) -> Int { 70 + @handler.size + @path.sum(step => step.rough_bytes()) }
+fn Report.rough_bytes(self) -> Int {
+  report_bytes + @function.size + side_bytes(@preempted) + side_bytes(@preempting)
+}
 
-pub fn Step.rough_bytes(self) -> Int { 25 + @call.size }
+fn side_bytes(side: Witness) -> Int { side.handler.size + path_bytes(side.path) }

@@ -1,3 +1,5 @@
+import ./witnesses { Step }
+
 const source = """
   handler timer priority 1 \{
     mask call flush unmask
