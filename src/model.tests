@@ -3,6 +3,7 @@
 import json
 import random
 import ./analysis
+import ./paging { Wanted }
 import ./program { Fault, Kind }
 import ./race_reports { AccessWitness }
 import ./races { Races }
@@ -399,7 +400,7 @@ fn read_pages(
 ) -> List<Report> {
   var all = List<Report>(), next: Int? = 0
   while next is some(from) {
-    sent = reports.page(found, Set.of(new), reports.Wanted { from, only_new }, max_bytes)
+    sent = reports.page(found, Set.of(new), Wanted { from, only_new }, max_bytes)
     page = json.decode<reports.Page>(json.encode(sent))
     all.append(page.reports)
     next = page.next
@@ -612,7 +613,7 @@ fn read_race_pages(
 ) -> List<race_reports.RaceReport> {
   var all = List<race_reports.RaceReport>(), next: Int? = 0
   while next is some(from) {
-    sent = race_reports.page(found, new, reports.Wanted { from, only_new }, max_bytes)
+    sent = race_reports.page(found, new, Wanted { from, only_new }, max_bytes)
     page = json.decode<race_reports.Page>(json.encode(sent))
     all.append(page.races)
     next = page.next

@@ -3,11 +3,11 @@ import json { Json }
 import ./analysis
 import ./findings { races_just }
 import ./masks { Followed }
+import ./paging { Listing, Wanted }
 import ./program { Kind }
 import ./race_names { RaceNames }
 import ./race_rules { access_at }
 import ./races { access_of, Race, Races, Side }
-import ./reports { Wanted }
 import ./state { Contents }
 import ./witnesses { path_bytes, Step, Witness }
 
@@ -58,33 +58,37 @@ pub spec fn is_report_of(report: RaceReport, found: Races, new: Set<Size>, index
     }
 }
 
-// The indexes of the races that a script is owed, from one of them on.
-pub spec fn owed(found: Races, new: Set<Size>, only_new: Bool, from: Int) -> [Int] {
-  range_list(from, found.sites.size).filter(index => not only_new or new.has(index))
+// Races go by their index in `found.sites`. `new` has those that are new.
+data RaceReports { found: read Races, new: read Set<Size> }
+
+RaceReports is Listing {
+  Item = RaceReport
+
+  spec fn end(self) -> Int { @found.sites.size }
+  spec fn owes(self, index: Int, only_new: Bool) -> Bool { not only_new or @new.has(index) }
+
+  spec fn is_item(self, item: RaceReport, index: Int) -> Bool {
+    is_report_of(item, @found, @new, index)
+  }
+
+  fn size(self) -> Size { @found.sites.size }
+  fn lists(self, index: Size, only_new: Bool) -> Bool { not only_new or @new.has(index) }
+  fn item(self, index: Size) -> RaceReport { report_of(@found, @new, index) }
+
+  fn rough_bytes(self, item: RaceReport) -> Int {
+    race_bytes + item.variable.size + side_bytes(item.preempted) + side_bytes(item.preempting)
+  }
 }
 
-proof fn owed_from(found: Races, new: Set<Size>, only_new: Bool, index: Size) {
-  require index < found.sites.size
-
-  spec rest = owed(found, new, only_new, index + 1)
-  claim owed(found, new, only_new, index)
-    == if not only_new or new.has(index) { [Int(index)] + rest } else { rest }
-
-  prove range_list(index, found.sites.size)
-    == [Int(index)] + range_list(index + 1, found.sites.size)
+spec fn is_page(page: Page, found: Races, new: Set<Size>, wanted: Wanted) -> Bool {
+  paging.is_page(page.races, page.next, RaceReports { found, new }, wanted)
 }
 
-// The page starts on what's owed, and `next` leads to just the rest. Only the last page can be
-// empty, so a script that follows `next` gets each race once, and comes to an end.
-pub spec fn is_page(page: Page, found: Races, new: Set<Size>, wanted: Wanted) -> Bool {
-  indexes = owed(found, new, wanted.only_new, wanted.from)
-  page.races.size <= indexes.size
-    and (every i, report in page.races { is_report_of(report, found, new, indexes[i]) })
-    and match page.next {
-      none => page.races.size == indexes.size
-      some(next) => 0 < page.races.size < indexes.size
-        and owed(found, new, wanted.only_new, next) == indexes[page.races.size..]
-    }
+pub fn page(found: Races, new: Set<Size>, wanted: Wanted, max_bytes: Size) -> Page {
+  claim is_page(result, found, new, wanted)
+
+  (races, next) = paging.page(RaceReports { found, new }, wanted, max_bytes)
+  Page { races, next }
 }
 
 // The JSON of a page of a saved submission's races. Like its reports, they're worked out again from
@@ -101,29 +105,6 @@ pub fn saved_page(contents: Contents, wanted: Wanted, max_bytes: Size) -> Text? 
   found = Races.of(analysis.analyze(contents.source) catch _ { return none })
   if RaceNames.of(found) != contents.races { return none }
   json.encode(page(found, Set.of(contents.new_races), wanted, max_bytes))
-}
-
-// `new` and `wanted.from` go by a race's index. A page ends once it has about `max_bytes`.
-pub fn page(found: Races, new: Set<Size>, wanted: Wanted, max_bytes: Size) -> Page {
-  claim is_page(result, found, new, wanted)
-
-  spec indexes = owed(found, new, wanted.only_new, wanted.from)
-  var listed = List<RaceReport>(), bytes = 0
-  for index in wanted.from..found.sites.size {
-    invariant owed(found, new, wanted.only_new, index) == indexes[listed.size..]
-    invariant every i, report in listed { is_report_of(report, found, new, indexes[i]) }
-    invariant listed.size > 0 or bytes == 0
-
-    proof owed_from(found, new, wanted.only_new, index)
-    if wanted.only_new and not new.has(index) { continue }
-    if bytes > max_bytes { return Page { races: listed, next: index } }
-
-    report = report_of(found, new, index)
-    bytes += report.rough_bytes()
-    listed.push(report)
-  }
-
-  Page { races: listed, next: none }
 }
 
 fn report_of(found: Races, new: Set<Size>, index: Size) -> RaceReport {
@@ -157,11 +138,6 @@ fn access_witness(followed: Followed, side: Side) -> AccessWitness {
 // What a race's JSON takes apart from its names and steps: 58 for its own keys and punctuation, 73
 // for each side's, and 26 for the digits of their priorities and lines.
 const race_bytes = 230
-
-// About how long its JSON is.
-fn RaceReport.rough_bytes(self) -> Int {
-  race_bytes + @variable.size + side_bytes(@preempted) + side_bytes(@preempting)
-}
 
 fn side_bytes(side: AccessWitness) -> Int {
   side.handler.size + side.inside.size + path_bytes(side.path)

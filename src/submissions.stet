@@ -8,11 +8,12 @@ import server/verbs { Verbs }
 import ./access { Viewer }
 import ./baselines { Comparison }
 import ./findings { Findings }
+import ./paging { Wanted }
 import ./program { Refusal }
 import ./race_reports
 import ./reports
 import ./reruns
-import ./state { Commit, database, ProjectName, State, Submission }
+import ./state { Commit, Contents, database, ProjectName, State, Submission }
 import ./verdicts
 
 const max_source_bytes = 4 << 20
@@ -160,51 +161,51 @@ fn delete(caller: SignedIn<Text>, request: Request, id: Str) -> Response {
   })
 }
 
-fn show_reports(
-  caller: SignedIn<Text>,
-  request: Request,
-  id: Str,
-  wanted: reports.Wanted,
-) -> Response {
-  contents = database.read(request, state => access.contents(state, access.viewer_for(caller), id))
-  text = request.compute(() => reports.saved_page(contents, wanted, page_bytes))
-    else fail checker_changed("reports")
-  http.json(200, text)
+fn show_reports(caller: SignedIn<Text>, request: Request, id: Str, wanted: Wanted) -> Response {
+  show_page(caller, request, id, "reports", saved => reports.saved_page(saved, wanted, page_bytes))
 }
 
-fn show_races(
-  caller: SignedIn<Text>,
-  request: Request,
-  id: Str,
-  wanted: reports.Wanted,
-) -> Response {
-  contents = database.read(request, state => access.contents(state, access.viewer_for(caller), id))
-  text = request.compute(() => race_reports.saved_page(contents, wanted, page_bytes))
-    else fail checker_changed("races")
-  http.json(200, text)
-}
-
-fn checker_changed(what: Literal) -> error.Error {
-  error.conflict(
-    "The checker has changed since this was submitted, and gives other {what}. Submit it again.",
-    code: "checker_changed",
+fn show_races(caller: SignedIn<Text>, request: Request, id: Str, wanted: Wanted) -> Response {
+  show_page(
+    caller,
+    request,
+    id,
+    "races",
+    saved => race_reports.saved_page(saved, wanted, page_bytes),
   )
 }
 
+// `page_of` returns the page's JSON, or none if the checker no longer finds what was saved.
+fn show_page(
+  caller: SignedIn<Text>,
+  request: Request,
+  id: Str,
+  what: Literal,
+  page_of: fn(Contents) -> Text?,
+) -> Response {
+  contents = database.read(request, state => access.contents(state, access.viewer_for(caller), id))
+  text = request.compute(() => page_of(contents)) else fail error.conflict(
+    "The checker has changed since this was submitted, and gives other {what}. Submit it again.",
+    code: "checker_changed",
+  )
+
+  http.json(200, text)
+}
+
 type PageSize = Int where 1 <= it <= 200
-data Wanted is http.Query { project: ProjectName?, from: Text = "", limit: PageSize = 50 }
+data ListQuery is http.Query { project: ProjectName?, from: Text = "", limit: PageSize = 50 }
 
 data Summaries { submissions: List<Summary>, next: Text? }
 Summaries is Json { writes_null = true }
 
 // The newest come first.
-fn list(caller: SignedIn<Text>, request: Request, wanted: Wanted) -> Summaries {
+fn list(caller: SignedIn<Text>, request: Request, query: ListQuery) -> Summaries {
   database.read(request, state => {
     viewer = access.viewer_for(caller)
     rows = state.submissions.all().under(viewer.member()).reversed()
-    page = rows.page(wanted.from, wanted.limit, ((_, id), stored) => {
+    page = rows.page(query.from, query.limit, ((_, id), stored) => {
       submission = try access.open(viewer, stored)
-      is_wanted = wanted.project is none or wanted.project == submission.project
+      is_wanted = query.project is none or query.project == submission.project
       if is_wanted { summary_of(id, submission) } else { none }
     })
 
