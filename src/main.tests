@@ -23,8 +23,13 @@ fn log_in(name: Str) -> TestClient {
     .with_login(anonymous().post("/login", "name={name}&password={name}+password", :form))
 }
 
-fn submit(client: TestClient, source: Str) -> Reply {
-  client.post("/submissions?project=pump", source, :text)
+// Posts a program. A `commit` or a `project` that's none is left out of the query.
+fn submit(client: TestClient, source: [u8], commit: Str? = none, project: Str? = "pump") -> Reply {
+  path = "/submissions"
+    + (project.map(name => "?project={name}") else "")
+    + (commit.map(name => "&commit={name}") else "")
+  text = source.utf8() else return client.call_with_bytes("POST", path, source)
+  client.post(path, text, :text)
 }
 
 const safe_program = "handler timer priority 1 \{ }"
@@ -46,18 +51,18 @@ fn racing(variables: [Text]) -> Text {
 test "a submission's reports are counted, and it can be looked up" {
   with_server(() => {
     ann = sign_up("ann")
-    reply = ann.post("/submissions?project=pump&commit=9f2c", sharing(["log", "send"]), :text)
+    reply = submit(ann, sharing(["log", "send"]), commit: "9f2c")
     expect reply.status() == 201 and reply.int_at("report_count") == 2
     expect reply.text_at("project") == "pump" and reply.text_at("commit") == "9f2c"
-    expect ann.get("/submissions/{reply.text_at("id")}").body == reply.body
-    expect sign_up("bo").get("/submissions/{reply.text_at("id")}").status() == 404
+    expect ann.get("/submissions/{id_of(reply)}").body == reply.body
+    expect sign_up("bo").get("/submissions/{id_of(reply)}").status() == 404
   })
 }
 
 test "a submission's reports have a path from each handler, even after a crash" {
   with_server(() => {
     ann = sign_up("ann")
-    id = submit(ann, sharing(["log"])).text_at("id")
+    id = id_of(submit(ann, sharing(["log"])))
     kill()
     start([])
     expect ann.get("/submissions/{id}/reports").body
@@ -74,7 +79,7 @@ test "a submission's reports have a path from each handler, even after a crash" 
 test "long reports are compressed for a client that accepts it" {
   with_server(() => {
     ann = sign_up("ann")
-    id = submit(ann, sharing(List.filled_by(200, n => "f{n}"))).text_at("id")
+    id = id_of(submit(ann, sharing(List.filled_by(200, n => "f{n}"))))
     plain = ann.get("/submissions/{id}/reports")
     expect plain.int_at("reports.size") == 200
 
@@ -91,25 +96,22 @@ test "an unmatched unmask is refused with its line, and nothing is saved" {
     reply = submit(ann, sharing(["log"]) + "\nhandler dma priority 3 \{\n  unmask\n}")
     expect reply.status() == 422 and reply.text_at("error") == "unmatched_unmask"
     expect reply.int_at("line") == 5 and reply.text_at("message").starts_with("line 5: ")
-    expect ann.get("/submissions").int_at("submissions.size") == 0
+    expect listed_ids(ann).size == 0
   })
 }
 
 test "a byte that isn't UTF-8 may be in a comment, and nowhere else" {
   with_server(() => {
-    (ann, path) = (sign_up("ann"), "/submissions?project=pump")
-    expect ann.call_with_bytes("POST", path, concat([safe_program, "# ", [0xb5]])).status() == 201
-    expect ann.call_with_bytes("POST", path, concat([safe_program, "\n", [0xb5]])).int_at("line")
-      == 2
+    ann = sign_up("ann")
+    expect submit(ann, concat([safe_program, "# ", [0xb5]])).status() == 201
+    expect submit(ann, concat([safe_program, "\n", [0xb5]])).int_at("line") == 2
   })
 }
 
 test "submissions are listed newest first, in pages, and by project" {
   with_server(() => {
     ann = sign_up("ann")
-    ids = ["pump", "fan", "pump"].map(
-      name => ann.post("/submissions?project={name}", safe_program, :text).text_at("id")
-    )
+    ids = ["pump", "fan", "pump"].map(name => id_of(submit(ann, safe_program, project: name)))
     expect ann.get("/submissions").text_at("submissions.1.id") == ids[1]
     first = ann.get("/submissions?project=pump&limit=1")
     expect first.text_at("submissions.0.id") == ids[2]
@@ -121,13 +123,13 @@ test "submissions are listed newest first, in pages, and by project" {
 test "a submission needs a member and a project's name" {
   with_server(() => {
     expect submit(anonymous(), safe_program).status() == 401
-    query = each("", "?project=", "?project=a%2Fb", "?project=..")
-    expect sign_up("ann").post("/submissions{query}", safe_program, :text).status() == 400
+    project: Str? = each(none, "", "a%2Fb", "..")
+    expect submit(sign_up("ann"), safe_program, project: project).status() == 400
   })
 }
 
 fn accept(client: TestClient, submission: Reply) -> Reply {
-  client.put("/baselines/pump", json.object().put("submission", submission.text_at("id")).finish())
+  client.put("/baselines/pump", json.object().put("submission", id_of(submission)).finish())
 }
 
 fn passed(submission: Reply) -> Bool { submission.json_at("passed") == "true" }
@@ -135,28 +137,28 @@ fn passed(submission: Reply) -> Bool { submission.json_at("passed") == "true" }
 test "a build with a new report keeps failing until it's accepted" {
   with_server(() => {
     ann = sign_up("ann")
-    script = script_with(new_key(ann))
+    script = new_script(ann)
     expect passed(submit(script, safe_program))
     first = submit(script, sharing(["log"]))
     expect not passed(first) and first.json_at("baseline") == "null"
     expect not passed(submit(script, sharing(["log"])))
 
     expect accept(script, first).status() == 200
-    expect ann.get("/baselines/pump").text_at("submission") == first.text_at("id")
+    expect ann.get("/baselines/pump").text_at("submission") == id_of(first)
     moved = submit(script, "# Every line has moved.\n" + sharing(["log"]))
-    expect passed(moved) and moved.text_at("baseline") == first.text_at("id")
+    expect passed(moved) and moved.text_at("baseline") == id_of(first)
 
     // One report is fixed and another appears, so their number is the same.
     swapped = submit(script, sharing(["send"]))
     expect not passed(swapped) and swapped.int_at("new_report_count") == 1
 
-    added = submit(script, sharing(["log", "send"])).text_at("id")
+    added = id_of(submit(script, sharing(["log", "send"])))
     new = script.get("/submissions/{added}/reports?only_new=true")
     expect new.int_at("reports.size") == 1 and new.text_at("reports.0.function") == "send"
     expect script.get("/submissions/{added}/reports").json_at("reports.0.is_new") == "false"
 
     // A verdict isn't changed afterward.
-    expect not passed(ann.get("/submissions/{first.text_at("id")}"))
+    expect not passed(ann.get("/submissions/{id_of(first)}"))
 
     expect ann.delete("/baselines/pump").status() == 204
     expect ann.get("/baselines/pump").status() == 404
@@ -179,7 +181,7 @@ fn race_counts(submission: Reply) -> (Int, Int) {
 }
 
 fn races_of(client: TestClient, submission: Reply, query: Str = "") -> Reply {
-  client.get("/submissions/{submission.text_at("id")}/races{query}")
+  client.get("/submissions/{id_of(submission)}/races{query}")
 }
 
 test "a race has a path to each of its accesses, for its owner and their keys alone" {
@@ -195,7 +197,7 @@ test "a race has a path to each of its accesses, for its owner and their keys al
     ].join("")
 
     expect races_of(ann, submission).body == expected
-    expect races_of(script_with(new_key(ann)), submission).body == expected
+    expect races_of(new_script(ann), submission).body == expected
     expect races_of(sign_up("bo"), submission).status() == 404
   })
 }
@@ -255,16 +257,16 @@ fn with_saved_data(gzipped: [(Str, [u8])], autostart: Bool = true, scenario: fn(
 }
 
 // The data folder that the last release without races left, gzipped and without its spare room. Ann
-// had made this key, submitted the program below with it, and made that her baseline. A scene can't
-// check a real password hash, so she doesn't log in.
-const old_data = embed "../test/before_races/"
-const old_key = "key_27fc07ee09355a863a10374d16141cba"
+// had made this API key, submitted the program below with it, and made that her baseline. A scene
+// can't check a real password hash, so she doesn't log in.
+const before_races = embed "../test/before_races/"
+const before_races_api_key = "key_27fc07ee09355a863a10374d16141cba"
 
 test "what was saved before there were races still works, and has none" {
   source =
     `handler a priority 1 { call write } handler b priority 2 { call write } function write { }`
-  with_saved_data(old_data, () => {
-    script = as_user("script").with_header("authorization", "Bearer {old_key}")
+  with_saved_data(before_races, () => {
+    script = script_with(before_races_api_key)
     id = script.get("/baselines/pump").text_at("submission")
     saved = script.get("/submissions/{id}")
     expect saved.int_at("report_count") == 1 and race_counts(saved) == (0, 0) and not passed(saved)
@@ -277,11 +279,9 @@ test "what was saved before there were races still works, and has none" {
   })
 }
 
-fn build(client: TestClient, commit: Str, source: Str = counter(), project: Str = "pump") -> Reply {
-  client.post("/submissions?project={project}&commit={commit}", source, :text)
+fn with_idempotency_key(client: TestClient, key: Str) -> TestClient {
+  client.with_header("idempotency-key", key)
 }
-
-fn keyed(client: TestClient, key: Str) -> TestClient { client.with_header("idempotency-key", key) }
 
 fn is_saved(submission: Reply) -> Bool { submission.status() == 201 }
 
@@ -289,26 +289,23 @@ fn gives_back(rerun: Reply, original: Reply) -> Bool {
   rerun.status() == 200 and rerun.body == original.body
 }
 
-fn id_of(submission: Reply) -> Text { submission.text_at("id") }
+fn id_of(reply: Reply) -> Text { reply.text_at("id") }
 
-fn listed_ids(client: TestClient) -> List<Text> {
-  page = client.get("/submissions")
-  List.filled_by(page.int_at("submissions.size"), i => page.text_at("submissions.{i}.id"))
-}
+fn listed_ids(client: TestClient) -> List<Text> { ids_in(client.get("/submissions")) }
 
 test "a rerun gets the earlier submission back, with any key and after a restart" {
   with_server(() => {
     ann = sign_up("ann")
-    script = script_with(new_key(ann))
-    first = build(script, "c1")
+    script = new_script(ann)
+    first = submit(script, counter(), commit: "c1")
     expect is_saved(first) and first.int_at("new_race_count") == 1 and not passed(first)
 
     wait(1m)
-    expect gives_back(build(script, "c1"), first)
-    expect gives_back(build(script_with(new_key(ann)), "c1"), first)
+    expect gives_back(submit(script, counter(), commit: "c1"), first)
+    expect gives_back(submit(new_script(ann), counter(), commit: "c1"), first)
     kill()
     start([])
-    expect gives_back(build(ann, "c1"), first)
+    expect gives_back(submit(ann, counter(), commit: "c1"), first)
     expect listed_ids(ann) == [id_of(first)]
   })
 }
@@ -316,11 +313,13 @@ test "a rerun gets the earlier submission back, with any key and after a restart
 test "another commit, project or member isn't a rerun, and a rerun keeps its place in the list" {
   with_server(() => {
     ann = sign_up("ann")
-    (first, second) = (build(ann, "c1"), build(ann, "c2"))
-    expect is_saved(first) and is_saved(second) and gives_back(build(ann, "c1"), first)
+    (first, second) = (submit(ann, counter(), commit: "c1"), submit(ann, counter(), commit: "c2"))
+    expect is_saved(first)
+      and is_saved(second)
+      and gives_back(submit(ann, counter(), commit: "c1"), first)
     expect listed_ids(ann) == [id_of(second), id_of(first)]
-    expect is_saved(build(ann, "c1", project: "valve"))
-    expect is_saved(build(sign_up("bo"), "c1"))
+    expect is_saved(submit(ann, counter(), commit: "c1", project: "valve"))
+    expect is_saved(submit(sign_up("bo"), counter(), commit: "c1"))
   })
 }
 
@@ -330,16 +329,22 @@ test "another program isn't a rerun, even if only a comment differs" {
 
   with_server(() => {
     ann = sign_up("ann")
-    (first, second) = (build(ann, "c1", one), build(ann, "c1", other))
+    (first, second) = (submit(ann, one, commit: "c1"), submit(ann, other, commit: "c1"))
     expect is_saved(first) and is_saved(second)
-    expect gives_back(build(ann, "c1", one), first) and gives_back(build(ann, "c1", other), second)
+    expect gives_back(submit(ann, one, commit: "c1"), first)
+      and gives_back(submit(ann, other, commit: "c1"), second)
   })
 }
 
 test "a submission with no commit is never a rerun" {
   with_server(() => {
     ann = sign_up("ann")
-    replies = [submit(ann, counter()), submit(ann, counter()), build(ann, ""), build(ann, "")]
+    replies = [
+      submit(ann, counter()),
+      submit(ann, counter()),
+      submit(ann, counter(), commit: ""),
+      submit(ann, counter(), commit: ""),
+    ]
     expect replies.all(is_saved) and listed_ids(ann) == replies.map(id_of).reversed()
   })
 }
@@ -347,9 +352,9 @@ test "a submission with no commit is never a rerun" {
 test "a deleted submission isn't given back" {
   with_server(() => {
     ann = sign_up("ann")
-    first = build(ann, "c1")
+    first = submit(ann, counter(), commit: "c1")
     expect is_saved(first) and ann.delete("/submissions/{id_of(first)}").status() == 204
-    again = build(ann, "c1")
+    again = submit(ann, counter(), commit: "c1")
     expect is_saved(again) and id_of(again) != id_of(first)
   })
 }
@@ -357,7 +362,8 @@ test "a deleted submission isn't given back" {
 test "when identical submissions arrive at once, one is saved and the others get it back" {
   with_server(() => {
     ann = sign_up("ann")
-    replies = simulate(only: [], () => tasks.map_index(8, _ => build(ann, "c1")))
+    replies =
+      simulate(only: [], () => tasks.map_index(8, _ => submit(ann, counter(), commit: "c1")))
     saved = replies.filter(is_saved)
     expect saved.size == 1 and replies.count(reply => gives_back(reply, saved[0])) == 7
     expect listed_ids(ann) == [id_of(saved[0])]
@@ -369,29 +375,29 @@ test "a rerun gets its submission back when the quota is full" {
   set_time_limit(5m)
   with_server(() => {
     ann = sign_up("ann")
-    first = build(ann, "c1")
+    first = submit(ann, counter(), commit: "c1")
     for _ in 1..10_000 { expect is_saved(submit(ann, counter())) }
-    expect gives_back(build(ann, "c1"), first)
-    expect build(ann, "c2").status() == 409
+    expect gives_back(submit(ann, counter(), commit: "c1"), first)
+    expect submit(ann, counter(), commit: "c2").status() == 409
   })
 }
 
-// The data folder that the last release to save reruns left, made as `old_data` was. This key had
-// submitted `counter()` twice, as commit c1.
-const duplicated_data = embed "../test/before_reruns/"
-const duplicating_key = "key_7c825e56272d0cf88cbb547e686cadca"
+// The data folder that the last release to save reruns left, made as `before_races` was. This API
+// key had submitted `counter()` twice, as commit c1.
+const before_reruns = embed "../test/before_reruns/"
+const before_reruns_api_key = "key_7c825e56272d0cf88cbb547e686cadca"
 
 test "of the duplicates that an earlier release saved, a rerun gets the newest that's left" {
-  with_saved_data(duplicated_data, () => {
-    script = as_user("script").with_header("authorization", "Bearer {duplicating_key}")
+  with_saved_data(before_reruns, () => {
+    script = script_with(before_reruns_api_key)
     ids = listed_ids(script)
     expect ids.size == 2
     (newer, older) = (script.get("/submissions/{ids[0]}"), script.get("/submissions/{ids[1]}"))
     expect newer.text_at("submitted_at") > older.text_at("submitted_at")
 
-    expect gives_back(build(script, "c1"), newer) and listed_ids(script) == ids
+    expect gives_back(submit(script, counter(), commit: "c1"), newer) and listed_ids(script) == ids
     expect script.delete("/submissions/{id_of(newer)}").status() == 204
-    expect gives_back(build(script, "c1"), older)
+    expect gives_back(submit(script, counter(), commit: "c1"), older)
   })
 }
 
@@ -399,16 +405,16 @@ test "a rerun passes once it's accepted, and fails again once it no longer is" {
   source = each(sharing(["log"]), counter())
   with_server(() => {
     ann = sign_up("ann")
-    failed = build(ann, "c1", source)
+    failed = submit(ann, source, commit: "c1")
     expect accept(ann, failed).status() == 200
-    accepted = build(ann, "c1", source)
+    accepted = submit(ann, source, commit: "c1")
     expect is_saved(accepted) and passed(accepted)
-    expect gives_back(build(ann, "c1", source), accepted)
-    expect passed(build(ann, "c2", source))
+    expect gives_back(submit(ann, source, commit: "c1"), accepted)
+    expect passed(submit(ann, source, commit: "c2"))
 
     expect ann.delete("/baselines/pump").status() == 204
-    expect gives_back(build(ann, "c1", source), failed)
-    again = build(ann, "c2", source)
+    expect gives_back(submit(ann, source, commit: "c1"), failed)
+    again = submit(ann, source, commit: "c2")
     expect is_saved(again) and not passed(again)
   })
 }
@@ -422,11 +428,11 @@ test "after the baseline has moved, a rerun is saved only if other reports or ra
   with_server(() => {
     ann = sign_up("ann")
     expect accept(ann, submit(ann, one)).status() == 200
-    first = build(ann, "c1", both)
+    first = submit(ann, both, commit: "c1")
     expect accept(ann, submit(ann, one)).status() == 200
-    expect gives_back(build(ann, "c1", both), first)
+    expect gives_back(submit(ann, both, commit: "c1"), first)
     expect accept(ann, submit(ann, other)).status() == 200
-    expect is_saved(build(ann, "c1", both))
+    expect is_saved(submit(ann, both, commit: "c1"))
   })
 }
 
@@ -475,7 +481,7 @@ test "a baseline belongs to one project of one member" {
     (ann, bo) = (sign_up("ann"), sign_up("bo"))
     pump = submit(ann, sharing(["log"]))
     expect accept(ann, pump).status() == 200
-    fan = ann.post("/submissions?project=fan", sharing(["log"]), :text)
+    fan = submit(ann, sharing(["log"]), project: "fan")
     expect not passed(fan) and accept(ann, fan).status() == 409
     expect accept(bo, pump).status() == 404 and not passed(submit(bo, sharing(["log"])))
   })
@@ -531,9 +537,13 @@ fn Model.act(edit self, client: TestClient, action: Action) {
       new_variables = variables.filter(name => baseline?.variables.has(name) != true)
 
       source = sharing(names) + racing(variables)
-      query = "?project={project.name}" + (commit.map(it => "&commit={it.name}") else "")
-      sender = if sent.key is some(key) { keyed(client, key.name) } else { copy client }
-      reply = sender.post("/submissions{query}", source, :text)
+      sender = if sent.key is some(key) {
+        with_idempotency_key(client, key.name)
+      } else {
+        copy client
+      }
+
+      reply = submit(sender, source, commit.map(it => it.name), project.name)
       original = @kept.last_where(
         it => it.build == sent.build and it.new == new and it.new_variables == new_variables
       )
@@ -548,7 +558,7 @@ fn Model.act(edit self, client: TestClient, action: Action) {
       expect reply.int_at("report_count") == names.size
       expect reply.int_at("new_report_count") == new.size
       expect reply.json_at("baseline") == (baseline.map(it => json.quote(it.id)) else "null")
-      id = reply.text_at("id")
+      id = id_of(reply)
       @ids.push(id)
       @requests.push(sent)
       @kept.push(Kept {
@@ -644,9 +654,13 @@ test "a submission that races with a new baseline is judged by the one that it n
 test "a rerun that races with a deletion gets the submission back, or is saved anew" {
   with_server(() => {
     ann = sign_up("ann")
-    first = build(ann, "c1")
+    first = submit(ann, counter(), commit: "c1")
     replies = simulate(only: [], () => tasks.map_index(2, i => {
-      if i == 0 { ann.delete("/submissions/{id_of(first)}") } else { build(ann, "c1") }
+      if i == 0 {
+        ann.delete("/submissions/{id_of(first)}")
+      } else {
+        submit(ann, counter(), commit: "c1")
+      }
     }))
 
     expect replies[0].status() == 204
@@ -662,7 +676,7 @@ test "a submission can be deleted, unless it's a baseline" {
   with_server(() => {
     ann = sign_up("ann")
     first = submit(ann, sharing(["log"]))
-    path = "/submissions/{first.text_at("id")}"
+    path = "/submissions/{id_of(first)}"
     expect accept(ann, first).status() == 200
     expect ann.delete(path).status() == 409
 
@@ -678,7 +692,7 @@ test "when one request deletes a submission and another accepts it, only one suc
     first = submit(ann, sharing(["log"]))
     statuses = simulate(only: [], () => tasks.map_index(2, i => {
       if i == 0 {
-        ann.delete("/submissions/{first.text_at("id")}").status()
+        ann.delete("/submissions/{id_of(first)}").status()
       } else {
         accept(ann, first).status()
       }
@@ -689,27 +703,30 @@ test "when one request deletes a submission and another accepts it, only one suc
   })
 }
 
-fn new_key(owner: TestClient) -> Reply {
+fn new_api_key(owner: TestClient) -> Reply {
   owner.post("/keys", "label={owner.name}+ci&password={owner.name}+password", :form)
 }
 
-fn script_with(key: Reply) -> TestClient {
-  as_user("script").with_header("authorization", "Bearer {key.text_at("key")}")
+fn script_with(api_key: Str) -> TestClient {
+  as_user("script").with_header("authorization", "Bearer {api_key}")
 }
+
+// A build script that has a new API key of this member's.
+fn new_script(owner: TestClient) -> TestClient { script_with(new_api_key(owner).text_at("key")) }
 
 test "a build script submits with a key, until it's revoked" {
   with_server(() => {
     ann = sign_up("ann")
-    key = new_key(ann)
-    script = script_with(key)
-    id = submit(script, sharing(["log"])).text_at("id")
+    key = new_api_key(ann)
+    script = script_with(key.text_at("key"))
+    id = id_of(submit(script, sharing(["log"])))
     expect script.get("/submissions/{id}/reports").int_at("reports.size") == 1
     expect ann.get("/submissions").text_at("submissions.0.id") == id
 
     listed = ann.get("/keys")
     expect listed.text_at("keys.0.label") == "ann ci" and not listed.contains(key.text_at("key"))
-    expect sign_up("bo").delete("/keys/{key.text_at("id")}").status() == 404
-    expect ann.delete("/keys/{key.text_at("id")}").status() == 204
+    expect sign_up("bo").delete("/keys/{id_of(key)}").status() == 404
+    expect ann.delete("/keys/{id_of(key)}").status() == 204
     expect submit(script, safe_program).status() == 401
   })
 }
@@ -718,31 +735,29 @@ test "making a key takes the password, and a key can't manage the account" {
   with_server(() => {
     ann = sign_up("ann")
     expect ann.post("/keys", "label=ci", :form).status() == 403
-    key = new_key(ann)
-    script = script_with(key)
+    key = new_api_key(ann)
+    script = script_with(key.text_at("key"))
     expect script.post("/keys", "label=more&password=ann+password", :form).status() == 401
     expect script.get("/keys").status() == 401
-    expect script.delete("/keys/{key.text_at("id")}").status() == 401
+    expect script.delete("/keys/{id_of(key)}").status() == 401
     expect script.call("DELETE", "/me", `{"password":"ann password"}`).status() == 401
   })
 }
-
-fn submit_once(client: TestClient, i: Int) -> Reply { build(client, "c{i}", sharing(["log"])) }
 
 // This runs many times, each with a different fault: a crash, a power loss, a full disk or a failed
 // sync.
 test "whatever fails, an acknowledged submission is kept and a retry doesn't save it twice" {
   with_server(() => {
     ann = sign_up("ann")
-    replies = simulate(() => tasks.map_index(3, i => submit_once(ann, i)))
+    replies = simulate(() => tasks.map_index(3, i => submit(ann, sharing(["log"]), commit: "c{i}")))
     for reply in replies {
       if reply.end is :status(201) {
-        expect ann.get("/submissions/{reply.text_at("id")}").body == reply.body
-        expect ann.get("/submissions/{reply.text_at("id")}/reports").int_at("reports.size") == 1
+        expect ann.get("/submissions/{id_of(reply)}").body == reply.body
+        expect ann.get("/submissions/{id_of(reply)}/reports").int_at("reports.size") == 1
       }
     }
 
-    retries = tasks.map_index(3, i => submit_once(ann, i))
+    retries = tasks.map_index(3, i => submit(ann, sharing(["log"]), commit: "c{i}"))
     for i, retry in retries {
       if replies[i].end is :status(201) {
         expect gives_back(retry, replies[i])
@@ -751,15 +766,15 @@ test "whatever fails, an acknowledged submission is kept and a retry doesn't sav
       }
     }
 
-    expect ann.get("/submissions").int_at("submissions.size") == 3
+    expect listed_ids(ann).size == 3
   })
 }
 
 test "whatever fails, a rerun is saved once, and what it gets back is kept" {
   with_server(() => {
     ann = sign_up("ann")
-    replies = simulate(() => tasks.map_index(3, _ => build(ann, "c1")))
-    last = build(ann, "c1")
+    replies = simulate(() => tasks.map_index(3, _ => submit(ann, counter(), commit: "c1")))
+    last = submit(ann, counter(), commit: "c1")
     expect listed_ids(ann) == [id_of(last)]
     for reply in replies {
       if reply.end is :status(200 | 201) { expect gives_back(last, reply) }
@@ -770,16 +785,18 @@ test "whatever fails, a rerun is saved once, and what it gets back is kept" {
 test "a build that repeats its idempotency key fails once its race is no longer accepted" {
   with_server(() => {
     ann = sign_up("ann")
-    expect accept(ann, build(ann, "c0")).status() == 200
-    first = build(keyed(ann, "c1"), "c1")
-    expect is_saved(first) and passed(first) and gives_back(build(keyed(ann, "c1"), "c1"), first)
+    expect accept(ann, submit(ann, counter(), commit: "c0")).status() == 200
+    first = submit(with_idempotency_key(ann, "c1"), counter(), commit: "c1")
+    expect is_saved(first)
+      and passed(first)
+      and gives_back(submit(with_idempotency_key(ann, "c1"), counter(), commit: "c1"), first)
 
     expect ann.delete("/baselines/pump").status() == 204
     if each(false, true) {
       expect ann.delete("/submissions/{id_of(first)}").status() == 204
     }
 
-    again = build(keyed(ann, "c1"), "c1")
+    again = submit(with_idempotency_key(ann, "c1"), counter(), commit: "c1")
     expect is_saved(again) and id_of(again) != id_of(first)
     expect race_counts(again) == (1, 1) and not passed(again)
   })
@@ -788,14 +805,18 @@ test "a build that repeats its idempotency key fails once its race is no longer 
 test "a build that repeats its idempotency key passes once it's accepted, and may send anything" {
   with_server(() => {
     ann = sign_up("ann")
-    failed = build(keyed(ann, "c1"), "c1")
+    failed = submit(with_idempotency_key(ann, "c1"), counter(), commit: "c1")
     expect is_saved(failed) and not passed(failed) and accept(ann, failed).status() == 200
-    again = build(keyed(ann, "c1"), "c1")
+    again = submit(with_idempotency_key(ann, "c1"), counter(), commit: "c1")
     expect is_saved(again) and id_of(again) != id_of(failed) and passed(again)
 
-    fixed = build(keyed(ann, "c1"), "c1", counter(timer: "mask call tick unmask"))
+    fixed =
+      submit(with_idempotency_key(ann, "c1"), counter(timer: "mask call tick unmask"), commit: "c1")
     expect is_saved(fixed) and race_counts(fixed) == (0, 0)
-    (one, other) = (submit(keyed(ann, "k"), counter()), submit(keyed(ann, "k"), counter()))
+    (one, other) = (
+      submit(with_idempotency_key(ann, "k"), counter()),
+      submit(with_idempotency_key(ann, "k"), counter()),
+    )
     expect is_saved(one) and is_saved(other) and id_of(one) != id_of(other)
   })
 }
@@ -804,62 +825,70 @@ test "no idempotency key gets a submission refused, even an odd one or another r
   key = each("", "two words", "é", "k".repeat(5_000), "taken")
   with_server(() => {
     ann = sign_up("ann")
-    expect accept(keyed(ann, "taken"), build(ann, "c0")).status() == 200
-    first = build(keyed(ann, key), "c1")
-    expect is_saved(first) and passed(first) and gives_back(build(keyed(ann, key), "c1"), first)
+    expect accept(with_idempotency_key(ann, "taken"), submit(ann, counter(), commit: "c0")).status()
+      == 200
+    first = submit(with_idempotency_key(ann, key), counter(), commit: "c1")
+    expect is_saved(first)
+      and passed(first)
+      and gives_back(submit(with_idempotency_key(ann, key), counter(), commit: "c1"), first)
   })
 }
 
 test "the other routes don't do a write again for the same idempotency key" {
   with_server(() => {
     ann = sign_up("ann")
-    first = build(ann, "c1")
-    expect accept(keyed(ann, "1"), first).status() == 200
+    first = submit(ann, counter(), commit: "c1")
+    expect accept(with_idempotency_key(ann, "1"), first).status() == 200
     for _ in 0..2 {
-      expect keyed(ann, "2").delete("/baselines/pump").status() == 204
+      expect with_idempotency_key(ann, "2").delete("/baselines/pump").status() == 204
     }
 
-    expect accept(keyed(ann, "1"), first).status() == 200
+    expect accept(with_idempotency_key(ann, "1"), first).status() == 200
     expect ann.get("/baselines/pump").status() == 404
 
     path = "/submissions/{id_of(first)}"
-    expect keyed(ann, "1").delete(path).text_at("error") == "key_reused"
-    for _ in 0..2 { expect keyed(ann, "3").delete(path).status() == 204 }
+    expect with_idempotency_key(ann, "1").delete(path).text_at("error") == "key_reused"
+    for _ in 0..2 {
+      expect with_idempotency_key(ann, "3").delete(path).status() == 204
+    }
   })
 }
 
-// The data folder that the last release to store a submission's reply left, made as `old_data` was.
-// This key had made `counter()` the baseline as commit c0, and then passed it as commit c1, with
-// the idempotency key c1.
-const replied_data = embed "../test/used_key/"
-const replied_key = "key_45ea09332c2f204c744e218e1d48acd6"
+// The data folder that the last release to store a submission's reply left, made as `before_races`
+// was. This API key had made `counter()` the baseline as commit c0, and then passed it as commit
+// c1, with the idempotency key c1.
+const stored_reply = embed "../test/stored_reply/"
+const stored_reply_api_key = "key_45ea09332c2f204c744e218e1d48acd6"
 
 test "a reply that an earlier release stored for an idempotency key isn't sent again" {
-  with_saved_data(replied_data, autostart: false, () => {
+  with_saved_data(stored_reply, autostart: false, () => {
     // A reply is only stored for a day.
     an_hour_later = time.parse("2027-01-07T20:00:00Z") else panic("that's a time")
     move_clock(an_hour_later - Clock.now())
     start([])
-    script = as_user("script").with_header("authorization", "Bearer {replied_key}")
+    script = script_with(stored_reply_api_key)
     expect script.delete("/baselines/pump").status() == 204
-    again = build(keyed(script, "c1"), "c1")
+    again = submit(with_idempotency_key(script, "c1"), counter(), commit: "c1")
     expect is_saved(again) and not passed(again)
   })
 }
 
-// The next three tests find each route by themselves, and copy these requests.
+// The tests that use this find each route by themselves, and copy these requests.
 fn set_up_customer(name: Str) -> Customer {
   (owner, spare) = (sign_up(name), log_in(name))
   source = sharing(["{name}_log"]) + racing(["{name}_count"])
-  submission = owner.post("/submissions?project=pump&commit={name}", source, :text)
+  submission = submit(owner, source, commit: name)
   expect accept(owner, submission).status() == 200
   expect submit(owner, source).status() == 201
-  (key, spare_key) = (new_key(owner), new_key(owner))
+  (key, spare_key) = (new_api_key(owner), new_api_key(owner))
   Customer {
-    people: [owner, script_with(key)],
+    people: [owner, script_with(key.text_at("key"))],
     leavers: [
       (spare, spare.new_request("POST", "/logout", "")),
-      (script_with(spare_key), owner.new_request("DELETE", "/keys/{spare_key.text_at("id")}", "")),
+      (
+        script_with(spare_key.text_at("key")),
+        owner.new_request("DELETE", "/keys/{id_of(spare_key)}", ""),
+      ),
     ],
   }
 }
@@ -887,10 +916,14 @@ test "nobody else can tell that Ann has submitted a program" {
 test "nobody else can tell that Ann has built the same commit and program as they do" {
   two_worlds.run(with_server, worlds => {
     (ann, bo) = (set_up_customer("ann").people[0], set_up_customer("bo").people[0])
-    expect is_saved(build(bo, "c1", safe_program))
-    _ = worlds.secretly(owner: ann, outsiders: [bo, anonymous()], () => build(ann, "c1"))
-    first = build(bo, "c1")
-    expect is_saved(first) and gives_back(build(bo, "c1"), first)
+    expect is_saved(submit(bo, safe_program, commit: "c1"))
+    _ = worlds.secretly(
+      owner: ann,
+      outsiders: [bo, anonymous()],
+      () => submit(ann, counter(), commit: "c1"),
+    )
+    first = submit(bo, counter(), commit: "c1")
+    expect is_saved(first) and gives_back(submit(bo, counter(), commit: "c1"), first)
   })
 }
 
@@ -1006,12 +1039,12 @@ test "an accepted report stays accepted when another handler joins it" {
 test "a project's name, a commit and a program each have a limit in bytes" {
   with_server(() => {
     ann = sign_up("ann")
-    expect is_saved(build(ann, "", logger, "p".repeat(100)))
-    expect build(ann, "", logger, "p".repeat(101)).status() == 400
+    expect is_saved(submit(ann, logger, project: "p".repeat(100)))
+    expect submit(ann, logger, project: "p".repeat(101)).status() == 400
 
     commit = "é".repeat(100).percent_encode()
-    expect is_saved(build(ann, commit, logger))
-    expect build(ann, commit + "x", logger).status() == 400
+    expect is_saved(submit(ann, logger, commit: commit))
+    expect submit(ann, logger, commit: commit + "x").status() == 400
 
     too_large = submit(ann, logger.pad_end(4_194_305))
     expect too_large.status() == 413 and too_large.text_at("error") == "too_large"
@@ -1040,7 +1073,7 @@ test "a page of the list has 50 submissions, unless it asks for 1 to 200" {
 test "a key outlasts the session that made it, but not its account" {
   with_server(() => {
     ann = sign_up("ann")
-    script = script_with(new_key(ann))
+    script = new_script(ann)
     id = id_of(submit(script, logger))
     expect ann.post("/logout", "").status() == 204
     expect ann.get("/submissions").status() == 401
