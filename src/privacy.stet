@@ -1,7 +1,7 @@
 // Proves that what a member looks up doesn't depend on anyone else's rows. Nothing calls this code.
 // - It trusts each handler to pass the real caller as the viewer.
 // - It leaves out the list of submissions, the indexes that say which ones a rerun may duplicate,
-//   the quotas and timing. src/main.tests tries the first two.
+//   the quotas and timing. src/scenes/customers.tests tries the first two.
 import error
 import ./access { Viewer }
 import ./baselines { Comparison }
