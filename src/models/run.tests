@@ -7,11 +7,12 @@ import ../paging { Wanted }
 import ../program { Kind }
 import ../race_reports { AccessWitness }
 import ../races { Races }
-import ../reports { Report }
+import ../reports
 import ../witnesses { Step, Witness }
 import ./exploration { faults_of, recursive_functions }
 import ./sketches {
-  handler_count, line_of, Op, routine_count, shuffled, Sketch, source_of, starts_of, variable_count,
+  handler_count, indexes_of, line_of, Op, routine_count, shuffled, Sketch, source_of, starts_of,
+  variable_count,
 }
 
 fn random_program(edit rng: random.Rng, may_recurse: Bool) -> List<Sketch> {
@@ -56,15 +57,16 @@ fn with_accesses(edit rng: random.Rng, take sketches: List<Sketch>) -> List<Sket
 }
 
 type Run {
+  witness: Witness,  // Where it started, and the calls that it's inside.
   depth: Int = 0,
   stack: List<Int> = [],
-  calls: List<Step> = [],
   entries: List<Entry> = [],
   touches: List<Touch> = [],
   unmatched_line: Int? = none,
 }
 
-data Entry { function: Int, calls: List<Step>, is_unmasked: Bool }
+// One way into a function.
+data Entry { function: Int, witness: Witness, is_unmasked: Bool }
 
 // One run of an access.
 data Touch {
@@ -72,7 +74,7 @@ data Touch {
   line: Int,
   kind: Kind,
   variable: Int,
-  calls: List<Step>,
+  witness: Witness,
   is_unmasked: Bool,
 }
 
@@ -92,15 +94,15 @@ fn Run.execute(edit self, sketches: [Sketch], routine: Int) {
         line,
         kind,
         variable,
-        calls: @calls,
+        witness: @witness,
         is_unmasked: @depth == 0,
       })
       :call(callee) if @stack.has(callee) => {}
       :call(callee) => {
-        @calls.push(Step { call: "r{callee}", line })
-        @entries.push(Entry { function: callee, calls: @calls, is_unmasked: @depth == 0 })
+        @witness.path.push(Step { call: "r{callee}", line })
+        @entries.push(Entry { function: callee, witness: @witness, is_unmasked: @depth == 0 })
         @execute(sketches, callee)
-        _ = @calls.pop()
+        _ = @witness.path.pop()
       }
     }
   }
@@ -109,29 +111,20 @@ fn Run.execute(edit self, sketches: [Sketch], routine: Int) {
 }
 
 fn run(sketches: [Sketch], routine: Int) -> Run {
-  var result = Run {}
+  priority = sketches[routine].priority else 0  // Only a handler's witnesses are looked at.
+  var result = Run { witness: Witness { handler: "r{routine}", priority, path: [] } }
   result.execute(sketches, routine)
   result
 }
 
-fn first_unmatched_line(sketches: [Sketch]) -> Int? {
-  starts_of(sketches).filter_map(index => run(sketches, index).unmatched_line).first()
+// In the order of the source.
+fn run_handlers(sketches: [Sketch]) -> List<Run> {
+  handlers = indexes_of(sketches).filter(index => sketches[index].priority is not none)
+  handlers.map(handler => run(sketches, handler))
 }
 
-// Every way that a handler enters a function, with the handlers in the order of the source.
-data Arrival { function: Int, is_unmasked: Bool, witness: Witness }
-
-fn arrivals_of(sketches: [Sketch]) -> List<Arrival> {
-  var arrivals = List<Arrival>()
-  for index, sketch in sketches {
-    priority = sketch.priority else continue
-    for Entry { function, calls, is_unmasked } in run(sketches, index).entries {
-      witness = Witness { handler: "r{index}", priority, path: calls }
-      arrivals.push(Arrival { function, is_unmasked, witness })
-    }
-  }
-
-  arrivals
+fn first_unmatched_line(sketches: [Sketch]) -> Int? {
+  starts_of(sketches).filter_map(index => run(sketches, index).unmatched_line).first()
 }
 
 // The witnesses that a report may give: the shortest ones from the first handler of this priority.
@@ -144,10 +137,10 @@ fn best_of(witnesses: [Witness], priority: Int?) -> List<Witness> {
 data Expected { function: Int, preempted: List<Witness>, preempting: List<Witness> }
 
 fn expected_reports(sketches: [Sketch]) -> List<Expected> {
-  arrivals = arrivals_of(sketches)
+  entries = run_handlers(sketches).flat_map(it => it.entries)
   var expected = List<Expected>()
   for function in 0..routine_count {
-    here = arrivals.filter(it => it.function == function)
+    here = entries.filter(it => it.function == function)
     (lows, highs) =
       (here.filter(it => it.is_unmasked).map(it => it.witness), here.map(it => it.witness))
     if lows.any(low => highs.any(high => low.priority < high.priority)) {
@@ -162,35 +155,17 @@ fn expected_reports(sketches: [Sketch]) -> List<Expected> {
   expected
 }
 
-// Every way that a handler comes to an access, with the handlers in the order of the source.
-data Reached { touch: Touch, witness: Witness }
-
-fn reached_in(sketches: [Sketch]) -> List<Reached> {
-  var reached = List<Reached>()
-  for index, sketch in sketches {
-    priority = sketch.priority else continue
-    for touch in run(sketches, index).touches {
-      reached.push(Reached {
-        touch,
-        witness: Witness { handler: "r{index}", priority, path: touch.calls },
-      })
-    }
-  }
-
-  reached
-}
-
 fn conflicts(one: Touch, other: Touch) -> Bool {
   one.variable == other.variable and (one.kind is :write or other.kind is :write)
 }
 
 // The sides that a race may give: the first access that's reached by the first handler of this
 // priority, by any of the shortest paths.
-fn best_sides(ways: [Reached], priority: Int?) -> List<AccessWitness> {
+fn best_sides(ways: [Touch], priority: Int?) -> List<AccessWitness> {
   handler = ways.first_where(it => it.witness.priority == priority)?.witness.handler
   own = ways.filter(it => it.witness.handler == handler)
-  first = own.min_by(it => it.touch.line)?.touch else panic("the handler reaches an access")
-  witnesses = own.filter(it => it.touch.line == first.line).map(it => it.witness)
+  first = own.min_by(it => it.line) else panic("the handler reaches an access")
+  witnesses = own.filter(it => it.line == first.line).map(it => it.witness)
   best_of(witnesses, priority).map(witness => AccessWitness {
     handler: witness.handler,
     priority: witness.priority,
@@ -208,12 +183,12 @@ data ExpectedRace {
 }
 
 fn expected_races(sketches: [Sketch]) -> List<ExpectedRace> {
-  reached = reached_in(sketches)
+  touches = run_handlers(sketches).flat_map(it => it.touches)
   var expected = List<ExpectedRace>(), listed = List<(Int, Int, Kind)>()
   for line in 1..line_of(sketches, sketches.size) {
-    lows = reached.filter(it => it.touch.line == line and it.touch.is_unmasked)
-    touch = lows.first()?.touch else continue
-    highs = reached.filter(it => conflicts(it.touch, touch))
+    lows = touches.filter(it => it.line == line and it.is_unmasked)
+    touch = lows.first() else continue
+    highs = touches.filter(it => conflicts(it, touch))
     if not lows.any(low => highs.any(high => low.witness.priority < high.witness.priority)) {
       continue
     }
@@ -230,26 +205,25 @@ fn expected_races(sketches: [Sketch]) -> List<ExpectedRace> {
   expected
 }
 
-// Reads every page's JSON, as a build script would.
-fn read_pages(
-  found: analysis.Analysis,
-  new: [Text],
-  only_new: Bool,
-  max_bytes: Size,
-) -> List<Report> {
-  var all = List<Report>(), next: Int? = 0
+// Follows `next` from the first page to the last, as a build script would.
+fn read_pages<T: Copy>(only_new: Bool, page_at: fn(Wanted) -> (List<T>, Int?)) -> List<T> {
+  var all = List<T>(), next: Int? = 0
   while next is some(from) {
-    sent = reports.page(found, Set.of(new), Wanted { from, only_new }, max_bytes)
-    page = json.decode<reports.Page>(json.encode(sent))
-    all.append(page.reports)
-    next = page.next
+    (items, after) = page_at(Wanted { from, only_new })
+    all.append(items)
+    next = after
   }
 
   all
 }
 
+// Returns every item, and then what's sent for `only_new`.
+fn read_both_ways<T: Copy>(page_at: fn(Wanted) -> (List<T>, Int?)) -> (List<T>, List<T>) {
+  (read_pages(only_new: false, page_at), read_pages(only_new: true, page_at))
+}
+
 // Returns the number of reports, or none if the program was refused.
-fn compare(edit rng: random.Rng, sketches: [Sketch]) -> Int? {
+fn compare_reports(edit rng: random.Rng, sketches: [Sketch]) -> Int? {
   faults = faults_of(sketches)
   found = analysis.analyze(source_of(sketches)) catch refusal {
     expect faults.has((refusal.fault, refusal.line))
@@ -266,7 +240,12 @@ fn compare(edit rng: random.Rng, sketches: [Sketch]) -> Int? {
   expect found.reported_names() == names
 
   (new, max_bytes) = (names.filter(_ => rng.below(2) == 0), rng.below(600))
-  sent = read_pages(found, new, only_new: false, max_bytes)
+  (sent, sent_as_new) = read_both_ways(wanted => {
+    text = json.encode(reports.page(found, Set.of(new), wanted, max_bytes))
+    page = json.decode<reports.Page>(text)
+    (page.reports, page.next)
+  })
+
   expect sent.map(report => report.function) == names
   for at, report in sent {
     expect report.line == line_of(sketches, expected[at].function)
@@ -275,25 +254,8 @@ fn compare(edit rng: random.Rng, sketches: [Sketch]) -> Int? {
     expect expected[at].preempting.has(report.preempting)
   }
 
-  expect read_pages(found, new, only_new: true, max_bytes) == sent.filter(report => report.is_new)
+  expect sent_as_new == sent.filter(report => report.is_new)
   sent.size
-}
-
-fn read_race_pages(
-  found: Races,
-  new: Set<Size>,
-  only_new: Bool,
-  max_bytes: Size,
-) -> List<race_reports.RaceReport> {
-  var all = List<race_reports.RaceReport>(), next: Int? = 0
-  while next is some(from) {
-    sent = race_reports.page(found, new, Wanted { from, only_new }, max_bytes)
-    page = json.decode<race_reports.Page>(json.encode(sent))
-    all.append(page.races)
-    next = page.next
-  }
-
-  all
 }
 
 // Returns the number of races in a random program, or none if it was refused.
@@ -302,7 +264,7 @@ fn compare_races(edit rng: random.Rng, may_recurse: Bool) -> Int? {
   sketches = with_accesses(edit rng, plain)
 
   // Accesses change nothing about the reports and the refusals.
-  _ = try compare(edit rng, sketches)
+  _ = try compare_reports(edit rng, sketches)
 
   (found, expected) = (Races.of(analysis.analyze(source_of(sketches))), expected_races(sketches))
   var new = Set<Size>()
@@ -311,7 +273,12 @@ fn compare_races(edit rng: random.Rng, may_recurse: Bool) -> Int? {
   }
 
   max_bytes = rng.below(900)
-  sent = read_race_pages(found, new, only_new: false, max_bytes)
+  (sent, sent_as_new) = read_both_ways(wanted => {
+    text = json.encode(race_reports.page(found, new, wanted, max_bytes))
+    page = json.decode<race_reports.Page>(text)
+    (page.races, page.next)
+  })
+
   expect sent.map(race => race.variable) == expected.map(race => race.variable)
   for at, race in sent {
     expect race.is_new == new.has(at)
@@ -319,7 +286,7 @@ fn compare_races(edit rng: random.Rng, may_recurse: Bool) -> Int? {
     expect expected[at].preempting.has(race.preempting)
   }
 
-  expect read_race_pages(found, new, only_new: true, max_bytes) == sent.filter(race => race.is_new)
+  expect sent_as_new == sent.filter(race => race.is_new)
   sent.size
 }
 
@@ -329,7 +296,7 @@ test "the reports agree with running each handler" {
   var rng = random.new(1), outcomes = List<Int?>()
   for _ in 0..10_000 {
     sketches = random_program(edit rng, may_recurse)
-    outcomes.push(compare(edit rng, sketches))
+    outcomes.push(compare_reports(edit rng, sketches))
   }
 
   // The programs aren't all of one kind.
@@ -342,7 +309,7 @@ test "the reports agree with running each handler" {
 test "the reports agree with running each handler, for any seed" (seed: Int, may_recurse: Bool) {
   var rng = random.new(seed)
   sketches = random_program(edit rng, may_recurse)
-  _ = compare(edit rng, sketches)
+  _ = compare_reports(edit rng, sketches)
 }
 
 test "the races agree with running each handler" {
