@@ -140,23 +140,26 @@ test "an unmask that has a mask isn't blamed when a program is too deep" {
   expect refusal_of([unmasks, doubling("m", "mask", 29), halves]) == (:nested_too_deeply, 31)
 }
 
-// A program that masks this many times on its second line, by calls that each double the last.
-fn masking(count: Int) -> List<Text> {
-  var calls = "", lines: List<Text> = [`function f0 { mask }`]
-  for n in 0..30 {
-    if n > 0 { lines.push("function f{n} \{ call f{n - 1} call f{n - 1} }") }
-    if ((count >> n) & 1) == 1 { calls.add("call f{n} ") }
+// Calls of `doubling`'s functions that together run its statement this many times.
+fn calls_adding_to(name: Str, count: Int) -> Text {
+  var calls = ""
+  for level in 0..30 {
+    if ((count >> level) & 1) == 1 { calls.add("call {name}{level} ") }
   }
 
-  ["handler h priority 1 \{\n{calls} }"] + lines
+  calls
 }
 
-expect refusal_of([masking(1_000_000_000).join("\n")]) is none
-expect refusal_of([masking(1_000_000_001).join("\n")]) == (:nested_too_deeply, 2)
+test "masks may nest right up to the limit, and no further" {
+  (count, refusal) =
+    each((1_000_000_000, none), (1_000_000_001, some((Fault.nested_too_deeply, 2))))
+  handler = "handler h priority 1 \{\n{calls_adding_to("m", count)} }"
+  expect refusal_of([handler, doubling("m", "mask", 29)]) == refusal
+}
 
 test "a handler may go right up to the limit before it runs out of masks" {
+  handler = "handler h priority 1 \{ {calls_adding_to("m", 1_000_000_000)} call u30 }"
   deep = `handler g priority 2 { call m30 }`
-  lines = masking(1_000_000_000).join("\n").replace(" }\nfunction f0", "call u30 }\nfunction f0")
-  expect refusal_of([doubling("u", "unmask", 30), lines, doubling("m", "mask", 30), deep])
+  expect refusal_of([doubling("u", "unmask", 30), handler, doubling("m", "mask", 30), deep])
     == (:unmatched_unmask, 1)
 }
