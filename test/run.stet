@@ -97,17 +97,59 @@ fn longest_racing_chain() -> Racy {
   Racy { source, count, variable: "x", inside: "f{count}", calls: count }
 }
 
-// The code that the server refuses a program with, which only the response's body has.
-fn refusal_code(api: web.Client, source: Str) -> Text {
-  request = web.Request { method: "POST", body: :bytes("text/plain", copy source.bytes) }
-  :response(reply) = api.send("/submissions?project=pump", request) else panic("no response came")
-  if reply.status != 422 { panic("the program wasn't refused") }
-  json.decode<Refused>(reply.body).error
+// Starts the server, and waits until it says that it's ready.
+fn start() -> exec.Child {
+  program = settings.program("PROGRAM") else panic("PROGRAM isn't set")
+  options = exec.Start { output: :pipe, error: :inherit, overrides: exec.any_environment() }
+  :started(server) = exec.start(program, options) else panic("the server didn't start")
+  if Exec.stream(server, :output)?.next() is none { panic("the server didn't start") }
+  server
 }
 
-fn submit(api: web.Client, source: Str) -> Summary {
-  reply = api.post("/submissions?project=pump", :bytes("text/plain", copy source.bytes))
-  json.decode<Summary>(reply.body)
+// Returns a client that has the session of a new member.
+fn sign_up(name: Str) -> web.Client {
+  url = settings.url("URL") else panic("URL isn't set")
+  var api = web.Client { site: web.site(url) }
+  token = api.post_json<Joined>("/join", json.encode(Login { name, password })).token
+  api.auth = web.bearer_from_secret(copy token, url)
+  api
+}
+
+// Returns a client that has a new key of this member's.
+fn script_of(take api: web.Client) -> web.Client {
+  url = settings.url("URL") else panic("URL isn't set")
+  key = api.post_json<Key>("/keys", json.encode(NewKey { label: "ci", password })).key
+  api.auth = web.bearer_from_secret(copy key, url)
+  api
+}
+
+// A refusal has its error's code.
+type Answer = saved(Summary) | given_back(Summary) | refused(Text) | over_quota
+
+// Posts a program, which has to get its answer within a few seconds.
+fn submit(api: web.Client, source: Str, commit: Str? = none) -> Answer {
+  request = web.Request { method: "POST", body: :bytes("text/plain", copy source.bytes) }
+  started = Clock.monotonic()
+  sent = if commit is some(name) {
+    api.send("/submissions?project=pump&commit={name}", request)
+  } else {
+    api.send("/submissions?project=pump", request)
+  }
+
+  :response(reply) = sent else panic("no response came")
+  if Clock.monotonic() - started > 5s { panic("a verdict took more than a few seconds") }
+  match reply.status {
+    201 => :saved(json.decode<Summary>(reply.body))
+    200 => :given_back(json.decode<Summary>(reply.body))
+    422 => :refused(json.decode<Refused>(reply.body).error)
+    409 => :over_quota
+    else => panic("a submission got an unexpected status")
+  }
+}
+
+fn Answer.saved_summary(self) -> Summary {
+  :saved(summary) = self else panic("a program wasn't saved")
+  summary
 }
 
 fn accept(api: web.Client, summary: Summary) {
@@ -116,61 +158,6 @@ fn accept(api: web.Client, summary: Summary) {
     method: "PUT",
     body: :bytes("application/json", copy chosen.bytes),
   })
-}
-
-fn submit_in_time(api: web.Client, source: Str) -> Summary {
-  started = Clock.monotonic()
-  summary = submit(api, source)
-  if Clock.monotonic() - started > 5s { panic("a verdict took more than a few seconds") }
-  summary
-}
-
-// Checks that the program fails, that its races can be read, and that it passes once it's accepted.
-fn check_races(api: web.Client, racy: Racy) {
-  summary = submit_in_time(api, racy.source)
-  if summary.passed or summary.race_count != racy.count { panic("a race wasn't counted") }
-  first = api.get_json<RacePage>("/submissions/{summary.id}/races")
-  if first.next != first.races.size { panic("the races should fill many pages") }
-
-  page = api.get_json<RacePage>("/submissions/{summary.id}/races?from={racy.count - 1}")
-  [last] = page.races else panic("the last page should have one race")
-  is_right = last.variable == racy.variable
-    and last.preempted.inside == racy.inside
-    and last.preempted.path.size == racy.calls
-  if not is_right or page.next is not none { panic("the last race is wrong") }
-
-  accept(api, summary)
-  again = submit_in_time(api, racy.source)
-  new = api.get_json<RacePage>("/submissions/{again.id}/races?only_new=true")
-  if not again.passed or not new.races.is_empty() { panic("an accepted race is still new") }
-}
-
-// Returns the status, and the id of the submission if there's one.
-fn build_in_time(api: web.Client, commit: Str, source: Str) -> (Int, Text?) {
-  request = web.Request { method: "POST", body: :bytes("text/plain", copy source.bytes) }
-  started = Clock.monotonic()
-  :response(reply) =
-    api.send("/submissions?project=pump&commit={commit}", request) else panic("no response came")
-  if Clock.monotonic() - started > 5s { panic("a verdict took more than a few seconds") }
-  (reply.status, if reply.status < 300 { json.decode<Summary>(reply.body).id } else { none })
-}
-
-// Fills a new member's quota with programs that only their last bytes tell apart, all of one
-// commit, and reruns the oldest. That one has the most races, so it's the slowest to compare.
-fn check_reruns(api: web.Client) {
-  oldest = most_races().source.pad_end(max_source_bytes)
-  (status, id) = build_in_time(api, "c1", oldest)
-  if status != 201 { panic("the first build wasn't saved") }
-
-  start = `handler h priority 1 { } #`.pad_end(max_source_bytes - 3)
-  for n in 1..256 {
-    if build_in_time(api, "c1", start + n.zero_pad(3)).0 != 201 { panic("a program wasn't saved") }
-  }
-
-  if build_in_time(api, "c1", oldest) != (200, id) { panic("the rerun wasn't given back") }
-  for (commit, source) in [("c2", copy oldest), ("c1", start + "256")] {
-    if build_in_time(api, commit, source).0 != 409 { panic("the quota should be full") }
-  }
 }
 
 // Checks that a page has the reports of `first` and the functions after it, with their whole paths.
@@ -185,64 +172,110 @@ fn check_page(page: Page, first: Int) {
   }
 }
 
-// Starts the server, and waits until it says that it's ready.
-fn start() -> exec.Child {
-  program = settings.program("PROGRAM") else panic("PROGRAM isn't set")
-  options = exec.Start { output: :pipe, error: :inherit, overrides: exec.any_environment() }
-  :started(server) = exec.start(program, options) else panic("the server didn't start")
-  if Exec.stream(server, :output)?.next() is none { panic("the server didn't start") }
-  server
+// Checks that the program fails, and returns its submission.
+fn check_longest_chain_fails(api: web.Client) -> Summary {
+  summary = submit(api, longest_chain()).saved_summary()
+  if summary.passed or summary.report_count != chain_length { panic("a function wasn't reported") }
+  summary
 }
 
-fn main() {
-  url = settings.url("URL") else panic("URL isn't set")
-  var api = web.Client { site: web.site(url) }, server = start()
-  login = Login { name: "ann", password }
-  token = api.post_json<Joined>("/join", json.encode(login)).token
-  api.auth = web.bearer_from_secret(copy token, url)
-  key = api.post_json<Key>("/keys", json.encode(NewKey { label: "ci", password })).key
-  api.auth = web.bearer_from_secret(copy key, url)
-
-  summary = submit(api, longest_chain())
-  if summary.passed or summary.report_count != chain_length { panic("a function wasn't reported") }
-
-  // The submission is really on the disk.
-  _ = exec.stop(server, :kill, 0s)
-  server = start()
+fn check_pages_of_longest_chain(api: web.Client, summary: Summary) {
   first = api.get_json<Page>("/submissions/{summary.id}/reports")
   check_page(first, 1)
   next = first.next else panic("the reports should fill many pages")
-  check_page(
-    api.get_json<Page>("/submissions/{summary.id}/reports?from={next}"),
-    first.reports.size + 1,
-  )
+  second = api.get_json<Page>("/submissions/{summary.id}/reports?from={next}")
+  check_page(second, first.reports.size + 1)
 
   // Two handlers come before the functions, so this starts at the last one.
   last = api.get_json<Page>("/submissions/{summary.id}/reports?from={chain_length + 1}")
   check_page(last, chain_length)
   if last.next is not none { panic("there's a page after the last") }
+}
 
-  // The largest submission can be a baseline, and can be judged by one.
+// The largest submission can be a baseline, and can be judged by one.
+fn check_longest_chain_as_baseline(api: web.Client, summary: Summary) {
   accept(api, summary)
-  if not submit(api, longest_chain()).passed { panic("an accepted report is still new") }
-  for source in [largest_recursion(), widest_recursion()] {
-    if refusal_code(api, source) != "unbalanced_recursion" { panic("the refusal is wrong") }
+  again = submit(api, longest_chain()).saved_summary()
+  if not again.passed { panic("an accepted report is still new") }
+}
+
+fn check_refusal(api: web.Client, source: Str, code: Str) {
+  if submit(api, source) != :refused(code) { panic("the refusal is wrong") }
+}
+
+fn check_byte_order_marks(api: web.Client) {
+  summary = submit(api, most_marks()).saved_summary()
+  if not summary.passed { panic("a byte order mark isn't a space") }
+}
+
+// Checks that the program fails, that its races can be read, and that it passes once it's accepted.
+fn check_races(api: web.Client, racy: Racy) {
+  summary = submit(api, racy.source).saved_summary()
+  if summary.passed or summary.race_count != racy.count { panic("a race wasn't counted") }
+  first = api.get_json<RacePage>("/submissions/{summary.id}/races")
+  if first.next != first.races.size { panic("the races should fill many pages") }
+
+  page = api.get_json<RacePage>("/submissions/{summary.id}/races?from={racy.count - 1}")
+  [last] = page.races else panic("the last page should have one race")
+  is_right = last.variable == racy.variable
+    and last.preempted.inside == racy.inside
+    and last.preempted.path.size == racy.calls
+  if not is_right or page.next is not none { panic("the last race is wrong") }
+
+  accept(api, summary)
+  again = submit(api, racy.source).saved_summary()
+  new = api.get_json<RacePage>("/submissions/{again.id}/races?only_new=true")
+  if not again.passed or not new.races.is_empty() { panic("an accepted race is still new") }
+}
+
+// Fills a new member's quota with programs that only their last bytes tell apart, all of one
+// commit, and reruns the oldest. That one has the most races, so it's the slowest to compare.
+fn check_reruns(api: web.Client) {
+  oldest = most_races().source.pad_end(max_source_bytes)
+  first = submit(api, oldest, commit: "c1").saved_summary()
+
+  start = `handler h priority 1 { } #`.pad_end(max_source_bytes - 3)
+  for n in 1..256 {
+    _ = submit(api, start + n.zero_pad(3), commit: "c1").saved_summary()
   }
 
-  if refusal_code(api, deepest_masks()) != "unmatched_unmask" { panic("the refusal is wrong") }
-  if not submit_in_time(api, most_marks()).passed { panic("a byte order mark isn't a space") }
-
-  for racy in [most_races(), races_in_a_long_name(), longest_racing_chain()] {
-    check_races(api, racy)
+  if submit(api, oldest, commit: "c1") != :given_back(first) {
+    panic("the rerun wasn't given back")
   }
 
-  other = api.post_json<Joined>("/join", json.encode(Login { name: "bo", password })).token
-  api.auth = web.bearer_from_secret(copy other, url)
-  check_reruns(api)
+  for (commit, source) in [("c2", copy oldest), ("c1", start + "256")] {
+    if submit(api, source, commit) is not :over_quota { panic("the quota should be full") }
+  }
+}
 
+fn check_clean_stop(server: exec.Child) {
   // On Windows, :term is a kill.
   stopped = exec.stop(server, :term, 10s)
   if stopped is not :exited(0) and Process.system() is not :windows {
     panic("the server didn't stop cleanly")
   }
+}
+
+fn main() {
+  var server = start()
+  api = script_of(sign_up("ann"))
+  chain = check_longest_chain_fails(api)
+
+  // After this, the submission can only come from the disk.
+  _ = exec.stop(server, :kill, 0s)
+  server = start()
+  check_pages_of_longest_chain(api, chain)
+  check_longest_chain_as_baseline(api, chain)
+
+  check_refusal(api, largest_recursion(), "unbalanced_recursion")
+  check_refusal(api, widest_recursion(), "unbalanced_recursion")
+  check_refusal(api, deepest_masks(), "unmatched_unmask")
+  check_byte_order_marks(api)
+
+  check_races(api, most_races())
+  check_races(api, races_in_a_long_name())
+  check_races(api, longest_racing_chain())
+
+  check_reruns(sign_up("bo"))
+  check_clean_stop(server)
 }
