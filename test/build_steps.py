@@ -2,17 +2,11 @@
 # Runs README.md's build steps, word for word, against each kind of reply that they could get from
 # the server or from a proxy in front of it. Only a verdict that says so may pass the build, or move
 # the baseline.
-import http.server, json, os, pathlib, re, shutil, subprocess, sys, threading
+import http.server, json, os, sys, threading
+from readme_commands import build_step, main_branch_step, run, write_program
 
-if not (shutil.which("curl") and shutil.which("jq")):
-    pathlib.Path(os.environ["SKIP_FILE"]).write_text("the build steps need curl and jq")
-    sys.exit(0)
-
-readme = (pathlib.Path(__file__).parent.parent / "README.md").read_text()
-blocks = re.findall(r"```sh\n(.*?)```", readme, re.S)
-[step, main_step] = [block for block in blocks if "pump.irq" in block]
-os.mkdir("examples")
-pathlib.Path("examples/pump.irq").write_text("handler h priority 1 { }")
+os.environ["KEY"] = "key"
+write_program("handler h priority 1 { }")
 
 
 class Stub(http.server.BaseHTTPRequestHandler):
@@ -59,13 +53,13 @@ no_answers = [
 
 def check(commands, verdict, move, should_pass, moves):
     server.verdict, server.move, server.moves = verdict, move, []
-    build = subprocess.run(["sh", "-c", commands], env={**os.environ, "KEY": "key"}, timeout=60)
+    build = run(commands)
     if (build.returncode == 0) != should_pass or server.moves != moves:
         sys.exit(f"for {verdict} and {move}, a step exited with {build.returncode} after {server.moves}")
 
 
 move_to_s1 = [("/baselines/pump", {"submission": "s1"})]
-for commands, moves in [(step, []), (main_step, move_to_s1)]:
+for commands, moves in [(build_step, []), (main_branch_step, move_to_s1)]:
     for verdict in passes + failures + no_answers:
         # Each follows a build that passed, and left its result behind.
         check(commands, passes[0], moved, True, moves)
@@ -73,6 +67,6 @@ for commands, moves in [(step, []), (main_step, move_to_s1)]:
 
 for verdict in passes:
     for move in unmoved + no_answers:
-        check(main_step, verdict, move, False, move_to_s1)
+        check(main_branch_step, verdict, move, False, move_to_s1)
 
-check(main_step, (200, b'{"passed": true}'), moved, False, [])
+check(main_branch_step, (200, b'{"passed": true}'), moved, False, [])

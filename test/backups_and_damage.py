@@ -1,113 +1,19 @@
 #!/usr/bin/env python3
-# Runs README.md's commands against the built server, and checks what README.md says that they do.
-import contextlib, json, os, pathlib, re, shutil, subprocess, sys, time
-import urllib.error, urllib.request
-
-if not (shutil.which("curl") and shutil.which("jq")):
-    pathlib.Path(os.environ["SKIP_FILE"]).write_text("README.md's commands need curl and jq")
-    sys.exit(0)
-
-readme = (pathlib.Path(__file__).parent.parent / "README.md").read_text()
-blocks = re.findall(r"```sh\n(.*?)```", readme, re.S)
-[sign_up] = [block for block in blocks if "/join" in block]
-[_, main_step] = [block for block in blocks if "pump.irq" in block]
-
-racy = """variable count
-handler timer priority 1 { call tick }
-handler uart priority 2 { read count }
-function tick { write count }
-"""
-fixed = racy.replace("call tick", "mask call tick unmask")
-refused = "handler g priority 2 { unmask }\nhandler h priority 1 { call m30 }\nfunction m0 { mask }\n"
-refused += "".join(f"function m{n} {{ call m{n - 1} call m{n - 1} }}\n" for n in range(1, 31))
-
-
-def run(commands):
-    return subprocess.run(["sh", "-c", commands], stdout=subprocess.PIPE, text=True, timeout=60)
-
-
-def run_block_with(text):
-    found = [block for block in blocks if text in block]
-    assert len(found) == 1, f"README.md should have one block with `{text}`"
-    return run(found[0]).returncode == 0
+# Checks against the built server that README.md's backup and restore work, and that damaged data
+# does what README.md says.
+import contextlib, os, pathlib, subprocess, time
+import urllib.request
+from built_server import accept, baseline, call, new_member, racy, server, submit
+from readme_commands import backup_step, restore_step, run
 
 
 def back_up():
     time.sleep(1)  # A backup is named by the second.
-    return run_block_with("tar -c")
+    return run(backup_step).returncode == 0
 
 
 def restore():
-    return run_block_with("tar -x")
-
-
-@contextlib.contextmanager
-def server():
-    with open("server.log", "w") as log:
-        process = subprocess.Popen([os.environ["PROGRAM"]], stdout=subprocess.PIPE, stderr=log)
-    try:
-        assert process.stdout.readline().startswith(b"ready")
-        yield
-    finally:
-        process.terminate()
-        process.wait(60)
-
-
-# Returns a session's token, and leaves a key in KEY.
-def new_member(name):
-    commands = sign_up.replace("http://127.0.0.1:8080", os.environ["URL"]).replace("ann", name)
-    token, os.environ["KEY"] = run(commands + 'echo "$TOKEN" "$KEY"').stdout.split()
-    return token
-
-
-def call(method, path, body="", token=None):
-    bearer = token or os.environ["KEY"]
-    headers = {"authorization": f"Bearer {bearer}", "content-type": "application/json"}
-    request = urllib.request.Request(os.environ["URL"] + path, body.encode() or None, headers)
-    request.method = method
-    try:
-        reply = urllib.request.urlopen(request, timeout=60)
-    except urllib.error.HTTPError as failure:
-        reply = failure
-    return reply.status, json.loads(reply.read() or "null")
-
-
-def submit(commit, source):
-    status, summary = call("POST", f"/submissions?project=pump&commit={commit}", source)
-    assert status == 201, summary
-    return summary["id"]
-
-
-def accept(submission):
-    assert call("PUT", "/baselines/pump", json.dumps({"submission": submission}))[0] == 200
-
-
-def baseline():
-    return call("GET", "/baselines/pump")[1]["submission"]
-
-
-# Returns whether the step passed, and the reply that it got for the program.
-def build_main(commit, source):
-    os.makedirs("examples", exist_ok=True)
-    pathlib.Path("examples/pump.irq").write_text(source)
-    has_passed = run(main_step.replace("9f2c", commit)).returncode == 0
-    return has_passed, json.loads(pathlib.Path("result.json").read_text())
-
-
-def check_main_branch():
-    new_member("ann")
-    accept(submit("c1", racy))
-    has_passed, fix = build_main("c2", fixed)
-    assert has_passed
-
-    has_passed, relapse = build_main("c3", racy)
-    assert not has_passed and relapse["new_race_count"] == 1, "a race that was fixed came back"
-    assert not build_main("c4", refused)[0]
-    assert baseline() == fix["id"]
-
-    # Rerunning an old commit doesn't take the baseline back to it.
-    assert not build_main("c1", racy)[0]
-    assert build_main("c2", fixed) == (True, fix) and baseline() == fix["id"]
+    return run(restore_step).returncode == 0
 
 
 def commits():
@@ -220,6 +126,16 @@ def check_damaged_journal():
 
 
 def check_damaged_backup():
+    with server():
+        new_member("eve")
+        submit("c1", racy)
+    assert back_up()
+
+    with server():
+        submit("c2", racy)
+    assert back_up()
+
+    # The restore fails and leaves the data alone. It doesn't fall back on the older backup.
     newest = max(pathlib.Path("backups").iterdir())
     newest.write_bytes(newest.read_bytes()[:-100])
     assert not restore()
@@ -227,11 +143,18 @@ def check_damaged_backup():
         assert commits() == ["c2", "c1"]
 
 
-with server():
-    check_main_branch()
-check_backup()
-check_damaged_program()
+# Runs a check in an empty folder, so that it can't rely on another's data or backups.
+def run_alone(check, data=None):
+    os.mkdir(check.__name__)
+    os.chdir(check.__name__)
+    os.environ.pop("DATA", None)
+    if data:
+        os.environ["DATA"] = os.path.abspath(data) + "/"
+    check()
+    os.chdir("..")
 
-os.environ["DATA"] = os.path.abspath("other data") + "/"
-check_damaged_journal()
-check_damaged_backup()
+
+run_alone(check_backup)
+run_alone(check_damaged_program)
+run_alone(check_damaged_journal, data="other data")
+run_alone(check_damaged_backup, data="other data")
