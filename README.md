@@ -1,55 +1,85 @@
 # Handler Reentrancy Checker
 
-An HTTP service that reads programs in a toy interrupt-handler language. It reports each function
-that one handler can reach with interrupts unmasked, and that a higher-priority handler can reach
-too, with a call path from each. It also reports races on the variables that handlers share. Build
-scripts submit every commit, and fail on new reports and new races.
+Interrupt handlers often share helper functions. If one handler is interrupted partway through a
+helper by another that calls it too, they can corrupt each other's state. This HTTP service finds
+those helpers, in programs that are written in [a toy language](#the-language).
 
-## Running it
+It *reports* each function that one handler can reach with interrupts unmasked, and that a
+higher-priority handler can reach too, masked or not. Each report has a call path from both handlers.
+It also finds [races](#races) on the variables that handlers share. A build script submits every
+commit, and fails the build if it has a new report or a new race.
 
-`stet build` writes the server to tmp/main. It listens on `HOST` and `PORT` (127.0.0.1 and 8080),
-and keeps its data in `DATA` (data/). If clients call it by a domain name, list that in `HOSTS`.
-It can't repair that data, so [keep backups](#damaged-data-and-backups).
+The analysis is proved to miss no report or race, and to give only real ones. Reading a program's
+text and answering over HTTP are only tested. [The last section](#whats-proved-and-whats-tested) has
+the details.
+
+## A first example
+
+You need `stet`, `curl` and `jq`. Run these commands in one shell, at the top of this project.
+
+Build the server, start it, and wait until it's up. It keeps its data in data/, and prints its log
+among the output below.
+
+```sh
+stet build
+tmp/main &
+URL=http://127.0.0.1:8080
+curl -s --retry 30 --retry-delay 1 --retry-connrefused -o /dev/null $URL/healthz
+```
 
 Sign up, and make a key for your build script:
 
 ```sh
-URL=http://127.0.0.1:8080
 TOKEN=$(curl -s $URL/join --json '{"name": "ann", "password": "a long password"}' | jq -r .token)
 KEY=$(curl -s $URL/keys --oauth2-bearer "$TOKEN" \
   --json '{"label": "ci", "password": "a long password"}' | jq -r .key)
 ```
 
-In the build, submit the program. This one fails, because `log` is reported:
+This is the program to check, which is in examples/pump.irq:
+
+```irq
+# `enqueue` is safe, since the timer masks interrupts around it. `log` isn't.
+handler timer priority 1 {
+  mask
+  call enqueue
+  unmask
+  call sample
+}
+
+handler uart priority 2 {
+  call enqueue
+  call log
+}
+
+function sample {
+  call log
+}
+function log { }
+function enqueue { }
+```
+
+Submit it as commit `9f2c` of the project `pump`:
 
 ```sh
 curl -s "$URL/submissions?project=pump&commit=9f2c" --oauth2-bearer "$KEY" \
-  --data-binary @examples/pump.irq > result.json &&
-  jq -en input.passed result.json  # With `input`, an empty reply fails too.
+  --data-binary @examples/pump.irq > result.json
+jq . result.json
 ```
 
-A verdict comes with 201 or 200, so have your script take either, and go by `passed`:
+The verdict is that it hasn't passed, because it has one new report. Your `id` and `submitted_at` will
+be different.
 
-- **201** means that a new submission was saved.
-- **200** means that this was a rerun, and nothing was saved. You already have a submission with the
-  same project, `commit` and program, byte for byte, and this is its summary, with its `id`,
-  `submitted_at` and `baseline`. If several would do, it's the newest. That uses no quota.
+```json
+{"id": "066480c876a490e9ad64ca3dbd848af6", "project": "pump", "commit": "9f2c",
+ "submitted_at": "2027-01-07T20:35:42.074Z", "baseline": null,
+ "report_count": 1, "new_report_count": 1, "race_count": 0, "new_race_count": 0, "passed": false}
+```
 
-A submission with no `commit` is never a rerun. Nor is an old verdict given back once it's out of
-date: if the baseline has moved so that other reports or races are new, the rerun is saved, and
-gets 201. So a build that failed passes when you accept it and run it again.
-
-An `idempotency-key` header makes no difference to a submission. So send a `commit` if your script
-retries: **a retry with no `commit` is saved again.**
-
-See why a build failed, and then either fix the program or accept its reports and races as the
-project's baseline:
+Read that report:
 
 ```sh
 ID=$(jq -r .id result.json)
-curl -s --compressed "$URL/submissions/$ID/reports?only_new=true" --oauth2-bearer "$KEY"
-curl -s --compressed "$URL/submissions/$ID/races?only_new=true" --oauth2-bearer "$KEY"
-curl -s -X PUT $URL/baselines/pump --oauth2-bearer "$KEY" --json "{\"submission\": \"$ID\"}"
+curl -s --compressed "$URL/submissions/$ID/reports" --oauth2-bearer "$KEY" | jq .
 ```
 
 ```json
@@ -60,21 +90,52 @@ curl -s -X PUT $URL/baselines/pump --oauth2-bearer "$KEY" --json "{\"submission\
  "next": null}
 ```
 
-That program has no races, but examples/counter.irq has one:
+It says that `timer` reaches `log` through `sample`, with interrupts unmasked. So `uart` can interrupt
+it there, and enter `log` too. Moving `call sample` above the `unmask` would fix that.
 
-```json
-{"races": [{"variable": "count", "is_new": true,
-  "preempted": {"handler": "timer", "priority": 1, "path": [{"call": "tick", "line": 2}],
-    "inside": "tick", "access": "write", "line": 4},
-  "preempting": {"handler": "uart", "priority": 2, "path": [],
-    "inside": "uart", "access": "read", "line": 3}}],
- "next": null}
+When you're done, stop the server:
+
+```sh
+kill $!
 ```
+
+## In a build script
+
+This step submits the program, and fails unless it passes. It needs `URL` and `KEY` from above.
+
+```sh
+curl -s "$URL/submissions?project=pump&commit=9f2c" --oauth2-bearer "$KEY" \
+  --data-binary @examples/pump.irq > result.json &&
+  jq -en input.passed result.json  # With `input`, an empty reply fails too.
+```
+
+A verdict comes with 201, or with 200 for [a rerun](#reruns), so have your script take either, and go
+by `passed`.
+
+### Accepting reports and races
+
+A project's *baseline* is a submission that you've chosen, whose reports and races are accepted. Any
+others are new, and with no baseline they all are. To see why a build failed, ask for its new ones.
+Then either fix the program, or make that submission the baseline, as the last command does:
+
+```sh
+ID=$(jq -r .id result.json)
+curl -s --compressed "$URL/submissions/$ID/reports?only_new=true" --oauth2-bearer "$KEY"
+curl -s --compressed "$URL/submissions/$ID/races?only_new=true" --oauth2-bearer "$KEY"
+curl -s -X PUT $URL/baselines/pump --oauth2-bearer "$KEY" --json "{\"submission\": \"$ID\"}"
+```
+
+That changes no verdict that was already given, so run the build again.
+
+**An accepted report or race stays accepted when more handlers or accesses join it.** A baseline knows
+a report only by its function's name, and a race by its variable and by the body and kind of its
+preempted access. So once the report of `log` is accepted, it isn't new if a third handler starts to
+call `log`. Nor is an accepted race new if its higher handler starts to write what it only read.
 
 ### On the main branch
 
 A baseline goes on accepting a report or a race after you've fixed it, since submitting never moves
-it. So with the step above, a later commit could bring that one back and still pass. On the main
+it. So with the first step, a later commit could bring that one back and still pass. On the main
 branch use this step instead, which makes each passing build the baseline. What's fixed is then no
 longer accepted, and fails the build if it comes back.
 
@@ -94,6 +155,20 @@ unless the server says that the baseline has moved.
 - Run the main branch's builds one at a time, or a slow one could put an older baseline back.
 - If you accept another branch's build, merge it before the main branch's next build, which drops
   whatever it doesn't have itself.
+
+### Reruns
+
+A submission is a *rerun* if you already have one with the same project, `commit` and program, byte
+for byte. Then nothing is saved and no quota is used. You get 200 in place of 201, and the earlier
+submission's summary, with its `id`, `submitted_at` and `baseline`. If several would do, it's the
+newest.
+
+A submission with no `commit` is never a rerun. Nor is an old verdict given back once it's out of
+date: if the baseline has moved so that other reports or races are new, the rerun is saved, and
+gets 201. So a build that failed passes when you accept it and run it again.
+
+An `idempotency-key` header makes no difference to a submission. So send a `commit` if your script
+retries: **a retry with no `commit` is saved again.**
 
 ## The language
 
@@ -127,7 +202,18 @@ variable queue
 A `read` or a `write` is an *access*. Two accesses conflict if they're to the same variable and at
 least one is a write. An access races if a handler can reach it with interrupts unmasked, and a
 higher-priority handler can reach a conflicting access, masked or not. One race is listed for each
-variable, body and kind of access, and a baseline knows it by those three.
+variable, body and kind of access.
+
+For example, examples/counter.irq has this race, in which `timer` writes `count` and `uart` reads it:
+
+```json
+{"races": [{"variable": "count", "is_new": true,
+  "preempted": {"handler": "timer", "priority": 1, "path": [{"call": "tick", "line": 2}],
+    "inside": "tick", "access": "write", "line": 4},
+  "preempting": {"handler": "uart", "priority": 2, "path": [],
+    "inside": "uart", "access": "read", "line": 3}}],
+ "next": null}
+```
 
 **Each access is judged alone.** So `mask read x unmask  mask write x unmask` has no race, although
 another handler could change `x` between the read and the write.
@@ -152,6 +238,16 @@ If a page's `next` isn't null, pass it as `from` to get the next. A program that
 as in `{"error": "unmatched_unmask", "message": "line 3: …", "line": 3}`, and isn't saved. The other
 codes are `bad_syntax`, `duplicate_name`, `unknown_function`, `unknown_variable`, `call_to_handler`,
 `no_handler`, `unbalanced_recursion` and `nested_too_deeply`.
+
+## Running a server
+
+The server listens on `HOST` and `PORT`, which are 127.0.0.1 and 8080 unless you set them. It keeps its
+data in the folder that `DATA` names, or else in data/. If clients call it by a domain name, list that
+in `HOSTS`.
+
+**Anyone who can reach the server may sign up and use its disk.** Each account has its own quota, which
+counts its source but not the other data that's saved with it, and nothing limits the number of
+accounts. So only let people whom you trust reach it.
 
 ## Damaged data and backups
 
@@ -211,6 +307,9 @@ keys and sessions. So delete or revoke those again. It also loses whatever was s
 each baseline back where it was, which may accept a report or a race again.
 
 ## What's proved, and what's tested
+
+What's proved holds for every input, within the limits below. What's only tested is known to hold for
+the inputs that the tests try.
 
 ### Proved
 
@@ -296,30 +395,32 @@ shows when it was made.
 
 ### Checked at run time
 
-- In every analysis: that each function is worked out after its callees, and that what it's taken to
-  do to the mask is what its body does. The proofs about masks rely on that.
-- On every request for reports or races: that the source still gives the ones that were saved. That
+- Every analysis checks that each function is worked out after its callees, and that what it's taken
+  to do to the mask is what its body does. The proofs about masks rely on that.
+- Every request for reports or races checks that the source still gives the ones that were saved. That
   can only fail if a release changes the analysis, and then the request gets 409 `checker_changed`.
-- On every change: that a baseline's submission isn't deleted, and that the quotas are kept.
+- Every change checks that a baseline's submission isn't deleted, and that the quotas are kept.
 
 ### Only tested
 
-- Parsing and its refusals, and that the analysis of a valid program ends without a panic.
-- Which fault is named if there are several. That includes naming the first unmask on a path to run
-  out of masks, and naming it in a recursion or in a program that's too deep.
-- That an unmatched unmask is refused in a function that nothing calls.
-- Which functions are recursive, and the refusal of a program whose masks or unmasks add up to more
-  than 64 bits can count.
-- That each route accepts a valid request, passes it on unchanged, and sends the proved answer.
-- That a program from before there were variables is read as it was, and that data saved then opens.
-- That a rerun finds its earlier submission: after a restart, with a full quota, among identical
-  requests that arrive at once, and in data from before reruns were given back.
-- That an `idempotency-key` makes no difference to a submission, even if an earlier release stored it.
-- How long a verdict takes.
-- Backups, restores and what damage does. That it stops all saving in the end is the store's own
-  warning, and isn't tested here.
-- That a deleted program leaves undamaged files within a day.
-- The size of a page, the list of submissions, accounts, keys, compression, and surviving a crash.
+- A program's text is parsed or refused as it should be, and the analysis of a valid program ends
+  without a panic.
+- The right fault is named if there are several. That includes naming the first unmask on a path to
+  run out of masks, and naming it in a recursion or in a program that's too deep.
+- An unmatched unmask is refused in a function that nothing calls.
+- The right functions are found to be recursive, and a program is refused if its masks or unmasks add
+  up to more than 64 bits can count.
+- Each route accepts a valid request, passes it on unchanged, and sends the proved answer.
+- A program from before there were variables is read as it was, and data that was saved then opens.
+- A rerun finds its earlier submission: after a restart, with a full quota, among identical requests
+  that arrive at once, and in data from before reruns were given back.
+- An `idempotency-key` makes no difference to a submission, even if an earlier release stored it.
+- A verdict comes within a few seconds.
+- Backups, restores and damage do what this page says. That damage stops all saving in the end is the
+  store's own warning, and isn't tested here.
+- A deleted program leaves undamaged files within a day.
+- Pages have the right size, and what was saved survives a crash. The list of submissions, accounts,
+  keys and compression all work.
 
 The pages and refusals of 20,000 random programs, half of which may be recursive, are compared with
 a model that runs each handler. So are the races of 10,000 more, and the refusals of 400 large ones
@@ -327,5 +428,6 @@ with a stray unmask. The refusals of 2,000 very deep ones are compared with an e
 sequences of requests are compared with a model of baselines and reruns, and other tests check that
 no reply to one member depends on what another has submitted or accepted. One script runs 4 MiB
 programs through the built server, with up to 540,000 races, and reruns one among 1 GiB of others.
-Others run this page's commands: the build steps on replies that aren't a verdict, and the main
-branch's step, a backup and a restore against the built server, with a bit flipped in its files.
+Others run this page's commands. They try the build steps on replies that aren't a verdict. They also
+run the first example, the main branch's step, a backup and a restore against the built server, and
+flip a bit in its files.

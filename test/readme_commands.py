@@ -16,7 +16,9 @@ def blocks_under(heading, language="sh"):
     return re.findall(rf"```{language}\n(.*?)```", section, re.S)
 
 
-[sign_up, build_step, _] = blocks_under("Running it")
+first_example = blocks_under("A first example")
+[sign_up] = [block for block in first_example if "/join" in block]
+[build_step] = blocks_under("In a build script")
 [main_branch_step] = blocks_under("On the main branch")
 [backup_step] = blocks_under("Taking a backup")
 [restore_step] = blocks_under("Restoring one")
