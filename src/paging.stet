@@ -64,7 +64,10 @@ pub fn page<L: Listing>(listing: L, wanted: Wanted, max_bytes: Size) -> (List<L.
   spec indexes = owed(listing, wanted.only_new, wanted.from)
   var items = List<L.Item>(), bytes = 0
   for index in wanted.from..listing.size() {
+    // What's still owed is what follows the items so far.
     invariant owed(listing, wanted.only_new, index) == indexes[items.size..]
+
+    // Each of those is the right one for its index.
     invariant every i, item in items { listing.is_item(item, indexes[i]) }
     invariant items.size > 0 or bytes == 0
 
