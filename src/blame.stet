@@ -3,7 +3,11 @@ import ./call_graph { CallGraph }
 import ./call_paths { Site }
 import ./faults { depth_at, enters, is_earned, runs_out }
 import ./program { Program, Refusal }
-import ./walks { adds_up, Effect, effect_of, shifts_of, Walked }
+import ./walks { Effect, effect_of, shifts_of }
+
+// Stands for the shift of a routine that may leave too many masks on to count. Counting fewer than
+// there are would blame an unmask that has one, so no path is followed past a call of it.
+pub const countless = Int.max_value()
 
 // The refusal for a routine that needs a mask, when it's started with none.
 pub fn unmatched_from(program: Program, effects: [Effect], start: Size) -> Refusal {
@@ -29,9 +33,15 @@ spec fn are_entries(entries: [Entry?], program: Program, shifts: [Int]) -> Bool 
 
 // Looks for a path that runs out of masks, in a program that's too deep, or where a recursive
 // function unmasks what its caller masked. Those are refused either way, so it's safe to give up.
-pub fn find_unmatched(program: Program, calls: CallGraph, walked: Walked) -> Refusal? {
-  spec shifts = shifts_of(walked.effects)
-  proved require calls.fits(program) and walked.fits(program)
+// `needs` has what each routine's body needs, which a recursive function's effect leaves out.
+pub fn find_unmatched(
+  program: Program,
+  calls: CallGraph,
+  effects: [Effect],
+  needs: [Int],
+) -> Refusal? {
+  spec shifts = shifts_of(effects)
+  proved require calls.fits(program)
   proved require faults.no_recursion_leaves_a_mask(program, calls.is_recursive, shifts)
   claim if result is some(refusal) {
     refusal.fault is :unmatched_unmask and is_earned(refusal, program, calls.is_recursive, shifts)
@@ -45,10 +55,17 @@ pub fn find_unmatched(program: Program, calls: CallGraph, walked: Walked) -> Ref
 
   var last_round = List.filled(program.routines.size, 0)
   for component in reverse 0..calls.components.count {
-    index = find_short_of_masks(program, calls, walked, component, edit shallowest, edit last_round)
-      else continue
+    index = find_short_of_masks(
+      program,
+      calls,
+      effects,
+      needs,
+      component,
+      edit shallowest,
+      edit last_round,
+    ) else continue
     entry = shallowest[index] else panic("a routine that's short of masks was entered")
-    return unmatched(program, walked.effects, index, entry)
+    return unmatched(program, effects, index, entry)
   }
 
   none
@@ -67,13 +84,13 @@ fn Turn.is_before(self, other: Turn) -> Bool { (@depth, @routine) < (other.depth
 fn find_short_of_masks(
   program: Program,
   calls: CallGraph,
-  walked: Walked,
+  effects: [Effect],
+  needs: [Int],
   component: Size,
   edit shallowest: List<Entry?>,
   edit last_round: List<Int>,  // The last one in which each routine had a turn.
 ) -> Size? {
-  spec shifts = shifts_of(walked.effects)
-  proved require walked.fits(program)
+  spec shifts = shifts_of(effects)
   proved require shallowest.size == program.routines.size
     and are_entries(shallowest, program, shifts)
   claim shallowest.size == program.routines.size and are_entries(shallowest, program, shifts)
@@ -88,31 +105,34 @@ fn find_short_of_masks(
       if last_round[index] == round { continue }
       last_round[index] = round
       entry = shallowest[index] else panic("a routine is entered before its turn")
-      walk = walked.walks[index]
-      if entry.depth < walk.effect.needs { return index }
+      if entry.depth < needs[index] { return index }
 
+      var depth = entry.depth
       for at, statement in program.routines[index].body {
-        depth_before = walk.depths.get(at) else break
-        :call(callee) = statement.action else continue
-        proof adds_up(walk, program, walked.effects, index, shifts, at)
-        proof faults.enters_callee(
-          program,
-          shifts,
-          entry.start,
-          Site { routine: index, at },
-          callee,
-          entry.depth,
-        )
-        depth = entry.depth + depth_before
-        if shallowest[callee] is some(known) and known.depth <= depth { continue }
-        shallowest[callee] = Entry { start: entry.start, depth }
-        if calls.components.labels[callee] != component { continue }
-        next = Turn { routine: callee, depth }
-        if last_round[callee] == round {
-          next_round.push(next)
-        } else {
-          turns.push(next, Turn.is_before)
+        invariant depth == entry.depth + depth_at(program, shifts, index, at)
+
+        :call(callee) = statement.action else {
+          depth += effect_of(statement.action, effects).shift
+          continue
         }
+
+        spec site = Site { routine: index, at }
+        proof faults.enters_callee(program, shifts, entry.start, site, callee, entry.depth)
+        if shallowest[callee] is not some(known) or depth < known.depth {
+          shallowest[callee] = Entry { start: entry.start, depth }
+          if calls.components.labels[callee] == component {
+            next = Turn { routine: callee, depth }
+            if last_round[callee] == round {
+              next_round.push(next)
+            } else {
+              turns.push(next, Turn.is_before)
+            }
+          }
+        }
+
+        shift = effects[callee].shift
+        if shift == countless { break }
+        depth += shift
       }
     }
   }

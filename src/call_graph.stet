@@ -34,7 +34,12 @@ pub fn CallGraph.of(program: Program) -> CallGraph {
 // Every routine, each after those of its callees that aren't recursive. The recursive ones come
 // last, in the order of the source. Of several routines that are too deep, the first here is named.
 pub fn CallGraph.walking_order(self) -> List<Size> {
-  var order = @components.order.filter(index => not @is_recursive[index]).map(index => Size(index))
+  var order = List<Size>()
+  order.reserve(@is_recursive.size)
+  for index in @components.order {
+    if not @is_recursive[index] { order.push(index) }
+  }
+
   for index, is_recursive in @is_recursive {
     if is_recursive { order.push(index) }
   }

@@ -1,9 +1,9 @@
 // The limit on the mask depth, and the search for an unmatched unmask in a program that passes it.
-import ./blame
+import ./blame { countless }
 import ./call_graph { CallGraph }
 import ./faults { are_at_most, are_shifts, body_of, is_earned }
 import ./program { Program, Refusal, Statement }
-import ./walks { adds_up, describes, Effect, effect_of, is_walk, shift_of, shifts_of, Walk, Walked }
+import ./walks { Effect, effect_of, shifts_of, Walk }
 
 // Each level of calls can double the depth, so a short program could overflow it.
 const max_depth = 1_000_000_000
@@ -37,19 +37,20 @@ pub fn find_unmatched(program: Program, calls: CallGraph) -> Refusal? {
     }
   }
 
-  walked = overestimate(program, calls)
-  spec upper = shifts_of(walked.effects)
+  effects = overestimate(program, calls)
+  spec upper = shifts_of(effects)
+  var needs = effects.map(effect => effect.needs)
+  for index, is_recursive in calls.is_recursive {
+    if not is_recursive { continue }
+    own = overestimate_body(program, index, effects)
 
-  // A mask that a recursion leaves on is in no effect, and might match any unmask, so none can be
-  // blamed. A body whose walk stopped early may leave one on too.
-  for index, walk in walked.walks {
-    if not calls.is_recursive[index] { continue }
-    end = try walk.depths.get(program.routines[index].body.size)
-    if end > 0 { return none }
-    proof adds_up(walk, program, walked.effects, index, upper, body_of(program, index).size)
+    // A mask that a recursion leaves on is in no effect, and might match any unmask. So none can be
+    // blamed.
+    if own.shift > 0 { return none }
+    needs[index] = own.needs
   }
 
-  stray = try blame.find_unmatched(program, calls, walked)
+  stray = try blame.find_unmatched(program, calls, effects, needs)
   prove every shifts: List<Int> {
     if are_shifts(shifts, program, calls.is_recursive) {
       is_earned(stray, program, calls.is_recursive, shifts)
@@ -61,87 +62,53 @@ pub fn find_unmatched(program: Program, calls: CallGraph) -> Refusal? {
   stray
 }
 
-// A shift that no real one is above, for a routine that may leave too many masks on to count.
-const countless = Int.max_value()
-
 // The real shifts may be too large to work out. With these, no routine is taken to leave fewer
 // masks on than it does, so a path that runs out of masks by them really does.
-fn overestimate(program: Program, calls: CallGraph) -> Walked {
+fn overestimate(program: Program, calls: CallGraph) -> List<Effect> {
   proved require calls.fits(program)
-  claim result.fits(program)
+  claim result.size == program.routines.size
   claim every shifts: List<Int> {
-    if are_shifts(shifts, program, calls.is_recursive) {
-      are_at_most(shifts, shifts_of(result.effects))
-    }
+    if are_shifts(shifts, program, calls.is_recursive) { are_at_most(shifts, shifts_of(result)) }
   }
 
-  count = program.routines.size
   var effects = calls.is_recursive.map(is_recursive => Effect {
     shift: if is_recursive { 0 } else { countless },
   })
 
-  var walks = List.filled(count, Walk {}), is_walked = List.filled(count, false)
   for index in calls.components.order {
-    invariant effects.size == count and walks.size == count and is_walked.size == count
-    invariant every other in 0..count {
-      if is_walked[other] {
-        is_walk(walks[other], program, effects, other)
-          and is_counted(body_of(program, other)[..walks[other].depths.size - 1], effects)
-      } else {
-        calls.is_recursive[other] or effects[other].shift == countless
-      }
-    }
-
+    invariant effects.size == program.routines.size
     invariant every shifts: List<Int> {
       if are_shifts(shifts, program, calls.is_recursive) { are_at_most(shifts, shifts_of(effects)) }
     }
 
-    if is_walked[index] { panic("a routine comes once in the order") }
-    body = program.routines[index].body
-    walk = walk_while_counted(body, effects)
-    if not calls.is_recursive[index] {
-      prove every shifts: List<Int> {
-        if are_shifts(shifts, program, calls.is_recursive) and walk.depths.size > body.size {
-          shifts[index] <= walk.depths[body.size]
-        }
-      } by {
-        adds_up(walk, program, effects, index, shifts, body.size)
-      }
-
-      effects[index] = Effect {
-        needs: walk.effect.needs,
-        shift: upper_bound(walk.depths.get(body.size)),
-      }
+    if calls.is_recursive[index] { continue }
+    effect = overestimate_body(program, index, effects)
+    prove every shifts: List<Int> {
+      if are_shifts(shifts, program, calls.is_recursive) { shifts[index] <= effect.shift }
+    } by {
+      faults.is_no_deeper(program, shifts, shifts_of(effects), index, body_of(program, index).size)
     }
 
-    walks[index] = walk
-    is_walked[index] = true
+    effects[index] = effect
   }
 
-  if is_walked.has(false) { panic("a routine was left out of the order") }
-  Walked { effects, walks }
+  effects
 }
 
-// The shift to go by for a body that ends at this depth, or whose end isn't known.
-fn upper_bound(end: Int?) -> Int {
-  if end is some(depth) and depth <= max_depth { max(depth, -max_depth) } else { countless }
-}
+// What a routine's body does at most, with a shift that's within the limit or is `countless`.
+fn overestimate_body(program: Program, index: Size, effects: [Effect]) -> Effect {
+  claim result.shift == countless
+    or faults.depth_at_end(program, shifts_of(effects), index) <= result.shift
 
-spec fn is_counted(statements: [Statement], effects: [Effect]) -> Bool {
-  every statement in statements { shift_of(statement.action, effects) != countless }
-}
+  var depth = 0, needs = 0
+  for done, statement in program.routines[index].body {
+    invariant depth == faults.depth_at(program, shifts_of(effects), index, done)
 
-// Stops at the first call whose shift is `countless`, since no depth after it is known. A path can
-// still run out of masks inside that call, so what it needs is counted.
-fn walk_while_counted(body: [Statement], effects: [Effect]) -> Walk {
-  claim 1 <= result.depths.size <= body.size + 1
-  claim describes(result.effect, result.depths, body[..result.depths.size - 1], effects)
-  claim is_counted(body[..result.depths.size - 1], effects)
+    effect = effect_of(statement.action, effects)
+    needs = max(needs, effect.needs - depth)
+    if effect.shift == countless { return Effect { needs, shift: countless } }
+    depth += effect.shift
+  }
 
-  stop = body.find_where(it => effect_of(it.action, effects).shift == countless)
-    else return Walk.of(body, effects)
-  var walk = Walk.of(body[..stop], effects)
-  last_needs = effect_of(body[stop].action, effects).needs - walk.effect.shift
-  walk.effect.needs = max(walk.effect.needs, last_needs)
-  walk
+  Effect { needs, shift: if depth > max_depth { countless } else { max(depth, -max_depth) } }
 }

@@ -8,7 +8,7 @@ import ./call_graph { CallGraph }
 import ./depth_limit
 import ./faults { are_shifts, body_of, is_earned }
 import ./program { Program, Refusal, Statement }
-import ./walks { adds_up, describes, Effect, shifts_of, Walk, Walked }
+import ./walks { adds_up, describes, Effect, shifts_of, Walk }
 
 // A program in which every unmask has a matching mask.
 pub type Followed {
@@ -63,12 +63,16 @@ pub fn follow(take program: Program) -> Followed {
   Followed { program, effects, depths }
 }
 
-// Each routine's walk goes to the end of its body.
-spec fn is_whole(walked: Walked, program: Program) -> Bool {
-  walked.fits(program) and every index, walk in walked.walks {
-    describes(walk.effect, walk.depths, body_of(program, index), walked.effects)
-      and walk.effect.shift == faults.depth_at_end(program, shifts_of(walked.effects), index)
-  }
+// What a call of each routine is taken to do, and the walk of each one's body.
+data Walked { effects: List<Effect>, walks: List<Walk> }
+
+spec fn is_walk_of(walked: Walked, program: Program) -> Bool {
+  walked.effects.size == program.routines.size
+    and walked.walks.size == program.routines.size
+    and every index, walk in walked.walks {
+      describes(walk.effect, walk.depths, body_of(program, index), walked.effects)
+        and walk.effect.shift == faults.depth_at_end(program, shifts_of(walked.effects), index)
+    }
 }
 
 // Walks every routine, and fails at the first that's too deep. Nothing says how deep a recursion
@@ -77,7 +81,8 @@ spec fn is_whole(walked: Walked, program: Program) -> Bool {
 fn walk_all(program: Program, calls: CallGraph) -> Walked {
   proved require calls.fits(program)
   claim if succeeds {
-    is_whole(result, program) and are_shifts(shifts_of(result.effects), program, calls.is_recursive)
+    is_walk_of(result, program)
+      and are_shifts(shifts_of(result.effects), program, calls.is_recursive)
   }
 
   claim every shifts: List<Int> {
@@ -151,7 +156,7 @@ spec fn is_ready(body: [Statement], calls: CallGraph, is_walked: [Bool]) -> Bool
 
 fn check_recursion(program: Program, calls: CallGraph, walked: Walked) {
   spec shifts = shifts_of(walked.effects)
-  proved require calls.fits(program) and is_whole(walked, program)
+  proved require calls.fits(program) and is_walk_of(walked, program)
   claim if succeeds {
     faults.no_recursion_leaves_a_mask(program, calls.is_recursive, shifts)
   }
@@ -168,7 +173,8 @@ fn check_recursion(program: Program, calls: CallGraph, walked: Walked) {
 
   for index, routine in program.routines {
     if calls.is_recursive[index] and walked.walks[index].effect.needs > 0 {
-      fail blame.find_unmatched(program, calls, walked) else Refusal {
+      needs = walked.walks.map(walk => walk.effect.needs)
+      fail blame.find_unmatched(program, calls, walked.effects, needs) else Refusal {
         fault: :unbalanced_recursion,
         line: blame.unmatched_from(program, walked.effects, index).line,
         detail: "`{routine.name}` is recursive, so it can't unmask what its caller masked",

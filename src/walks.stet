@@ -8,11 +8,8 @@ pub data Effect {
   shift: Int = 0,  // The depth at its end, less the depth at its start.
 }
 
-// What some statements do, and the depth before each and at their end, counted from their start.
+// What a body does, and the depth before each statement and at the end, counted from its start.
 pub data Walk { effect: Effect = Effect {}, depths: List<Int> = [] }
-
-// What a call of each routine is taken to do, and the walk of each one's body.
-pub data Walked { effects: List<Effect>, walks: List<Walk> }
 
 // What a statement does to the depth, and the depth that it needs.
 pub spec fn shift_of(action: Action, effects: [Effect]) -> Int {
@@ -46,22 +43,8 @@ pub spec fn describes(effect: Effect, depths: [Int], body: [Statement], effects:
 
 pub spec fn shifts_of(effects: [Effect]) -> [Int] { effects.map(effect => effect.shift) }
 
-// The walk describes the routine's body from its start, as far as it has depths.
-pub spec fn is_walk(walk: Walk, program: Program, effects: [Effect], routine: Int) -> Bool {
-  body = body_of(program, routine)
-  1 <= walk.depths.size <= body.size + 1
-    and describes(walk.effect, walk.depths, body[..walk.depths.size - 1], effects)
-}
-
-pub spec fn Walked.fits(self, program: Program) -> Bool {
-  @effects.size == program.routines.size
-    and @walks.size == program.routines.size
-    and every routine, walk in @walks { is_walk(walk, program, @effects, routine) }
-}
-
-// For its first `count` statements, a walk has the depths that src/faults.stet defines, if it's
-// right about the shifts of its calls. If it may overestimate those, it never underestimates a
-// depth.
+// The first `count` depths after the start are those that src/faults.stet defines, for any shifts
+// that agree with the effects of the body's calls.
 pub proof fn adds_up(
   walk: Walk,
   program: Program,
@@ -70,16 +53,12 @@ pub proof fn adds_up(
   shifts: [Int],
   count: Int,
 ) {
-  require is_walk(walk, program, effects, routine), 0 <= count < walk.depths.size
-
   spec body = body_of(program, routine)
-  claim if every it in body { change(it.action, shifts) == shift_of(it.action, effects) } {
-    every at in 0..=count { depth_at(program, shifts, routine, at) == walk.depths[at] }
-  }
 
-  claim if every it in body { change(it.action, shifts) <= shift_of(it.action, effects) } {
-    depth_at(program, shifts, routine, count) <= walk.depths[count]
-  }
+  require describes(walk.effect, walk.depths, body, effects), 0 <= count <= body.size
+  require every it in body { change(it.action, shifts) == shift_of(it.action, effects) }
+
+  claim every at in 0..=count { depth_at(program, shifts, routine, at) == walk.depths[at] }
 
   if count > 0 { adds_up(walk, program, effects, routine, shifts, count - 1) }
 }
@@ -93,12 +72,14 @@ pub fn effect_of(action: Action, effects: [Effect]) -> Effect {
   }
 }
 
-// Works out what these statements do, given what their callees do.
-pub fn Walk.of(statements: [Statement], effects: [Effect]) -> Walk {
-  claim describes(result.effect, result.depths, statements, effects)
+// Works out what a body does, given what its callees do.
+pub fn Walk.of(body: [Statement], effects: [Effect]) -> Walk {
+  claim describes(result.effect, result.depths, body, effects)
 
-  var depths: List<Int> = [0], depth = 0, needs = 0
-  for statement in statements {
+  var depths = List<Int>(), depth = 0, needs = 0
+  depths.reserve(body.size + 1)
+  depths.push(0)
+  for statement in body {
     effect = effect_of(statement.action, effects)
     needs = max(needs, effect.needs - depth)
     depth += effect.shift
