@@ -2,7 +2,7 @@
 import ./blame { countless }
 import ./call_graph { CallGraph }
 import ./faults { are_at_most, are_shifts, body_of, is_earned }
-import ./program { Program, Refusal, Statement }
+import ./program { Program, Refusal }
 import ./walks { Effect, effect_of, shifts_of, Walk }
 
 // Each level of calls can double the depth, so a short program could overflow it.
@@ -76,7 +76,6 @@ fn overestimate(program: Program, calls: CallGraph) -> List<Effect> {
   })
 
   for index in calls.components.order {
-    invariant effects.size == program.routines.size
     invariant every shifts: List<Int> {
       if are_shifts(shifts, program, calls.is_recursive) { are_at_most(shifts, shifts_of(effects)) }
     }
@@ -85,8 +84,6 @@ fn overestimate(program: Program, calls: CallGraph) -> List<Effect> {
     effect = overestimate_body(program, index, effects)
     prove every shifts: List<Int> {
       if are_shifts(shifts, program, calls.is_recursive) { shifts[index] <= effect.shift }
-    } by {
-      faults.is_no_deeper(program, shifts, shifts_of(effects), index, body_of(program, index).size)
     }
 
     effects[index] = effect

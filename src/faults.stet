@@ -177,7 +177,7 @@ pub spec fn are_at_most(lower: [Int], upper: [Int]) -> Bool {
   lower.size == upper.size and every routine, shift in lower { shift <= upper[routine] }
 }
 
-pub proof fn is_no_deeper(program: Program, lower: [Int], upper: [Int], routine: Int, count: Int) {
+proof fn is_no_deeper(program: Program, lower: [Int], upper: [Int], routine: Int, count: Int) {
   require are_at_most(lower, upper)
   claim depth_at(program, lower, routine, count) <= depth_at(program, upper, routine, count)
 }

@@ -96,7 +96,6 @@ fn walk_all(program: Program, calls: CallGraph) -> Walked {
   var effects = List.filled(count, Effect {}), walks = List.filled(count, Walk {})
   var is_walked = List.filled(count, false)
   for index in calls.walking_order() {
-    invariant effects.size == count and walks.size == count and is_walked.size == count
     invariant every done in 0..count {
       if is_walked[done] {
         describes(walks[done].effect, walks[done].depths, body_of(program, done), effects)
